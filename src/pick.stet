@@ -1,0 +1,26 @@
+// A choice that the player has made, and what the rules say of it.
+import ./rulebook { Amount, Choice, Currency, Level, Need }
+
+pub data Pick { level: Level, choice: Frozen<Choice> }
+
+// Why a pick isn't legal.
+pub type Problem =
+  | no_more_ranks
+  | above_max_rank(Amount)
+  | unmet(Need)
+  | cannot_afford(currency: Currency, price: Amount, left: Int)
+
+pub type Outcome = paid(Amount) | marked(Problem)
+
+pub data Verdict { pick: Pick, outcome: Outcome }
+
+// A pick that's marked gives nothing and costs nothing.
+pub fn Verdict.counts(self) -> Bool { @outcome is :paid(_) }
+
+pub fn Verdict.cost(self, currency: Currency) -> Amount {
+  if @outcome is :paid(price) and @pick.choice.section.currency == currency { price } else { 0 }
+}
+
+pub fn Verdict.grant(self, currency: Currency) -> Amount {
+  if @counts() { @pick.choice.grants.of(currency) } else { 0 }
+}

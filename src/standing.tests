@@ -1,0 +1,45 @@
+import ./pick { Outcome, Pick }
+import ./rulebook_file
+
+fn verdict(book: Rulebook, level: Level, name: Str, outcome: Outcome) -> Verdict {
+  Verdict { pick: Pick { level, choice: book.choice(name) else panic("no {name}") }, outcome }
+}
+
+fn sample_history(book: Rulebook) -> List<Verdict> {
+  [
+    verdict(book, 1, "Smuggler", :paid(0)),
+    verdict(book, 1, "Grace", :paid(1)),
+    verdict(book, 1, "Oilskin Coat", :paid(6)),
+    verdict(book, 2, "Salvage Rights", :marked(:unmet(:score("Parley", 3)))),
+    verdict(book, 2, "Sharkskin Jack", :paid(16)),
+    verdict(book, 2, "Crabshell Plate", :marked(:unmet(:has("Armor Drill")))),
+  ]
+}
+
+fn listed(number: Number) -> List<(Text, Int, Bool)> {
+  number.parts.map(part => (part.source, part.amount, part.counts))
+}
+
+test "a number is made of its base, its abilities and the bonuses of picks that count" {
+  book = rulebook_file.built_in()
+  history = sample_history(book)
+  standing = Standing { book, level: 2, history }
+  expect listed(standing.number(try book.stat("Guard"))) == [
+    ("Base", 10, true),
+    ("Grace", 2, true),
+    ("Oilskin Coat", 1, false),
+    ("Sharkskin Jack", 2, true),
+  ]
+  expect listed(standing.number(try book.stat("Grace")))
+    == [("Ranks", 1, true), ("Smuggler", 1, true)]
+  expect standing.score("Guard") == 14 and standing.score("Health") == 10
+}
+
+test "points carry over, and a marked pick neither costs nor grants any" {
+  book = rulebook_file.built_in()
+  history = sample_history(book)
+  standing = Standing { book, level: 2, history }
+  expect (standing.earned(:coin), standing.spent(:coin), standing.left(:coin)) == (45, 22, 23)
+  expect standing.left(:talent) == 1 and standing.left(:ability) == 8
+  expect standing.ledger(:coin).parts.map(part => part.amount) == [30, 15, -6, -16]
+}
