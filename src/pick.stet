@@ -3,6 +3,11 @@ import ./rulebook { Amount, Choice, Currency, Level, Need }
 
 pub data Pick { level: Level, choice: Frozen<Choice> }
 
+// Picks are checked level by level, and within a level in the rulebook's order.
+pub fn Pick.comes_before(self, other: Pick) -> Bool {
+  @level < other.level or (@level == other.level and @choice.position < other.choice.position)
+}
+
 // Why a pick isn't legal.
 pub type Problem =
   | no_more_ranks

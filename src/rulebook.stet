@@ -56,6 +56,7 @@ pub data Choice {
   needs: List<Need> = [],
   bonuses: List<Bonus> = [],
   grants: Points = Points {},
+  position: Size = 0,  // Its index in the rulebook's choices.
 }
 
 pub table StatGroup | title: Str {

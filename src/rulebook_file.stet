@@ -91,6 +91,7 @@ fn Contents.choices(self) -> List<Choice> {
 
   for talent in @talents { choices.push(talent.in_section(:talent)) }
   for item in @gear { choices.push(item.in_section(:gear)) }
+  for position, edit choice in choices { choice.position = position }
   choices
 }
 

@@ -1,8 +1,9 @@
-import ./pick { Outcome, Pick }
+import ./helpers { pick_of }
+import ./pick { Outcome }
 import ./rulebook_file
 
 fn verdict(book: Rulebook, level: Level, name: Str, outcome: Outcome) -> Verdict {
-  Verdict { pick: Pick { level, choice: book.choice(name) else panic("no {name}") }, outcome }
+  Verdict { pick: pick_of(book, level, name), outcome }
 }
 
 fn sample_history(book: Rulebook) -> List<Verdict> {

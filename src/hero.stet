@@ -1,0 +1,60 @@
+// Everything that the player has chosen, legal or not. review.stet decides what counts.
+import ./pick { Pick }
+import ./rulebook { Level, Line }
+
+// The picks are kept in the order in which they're checked, so it doesn't matter when each was
+// made.
+pub type Hero {
+  pub name: Line? = none,
+  pub readonly level: Level = 1,
+  pub readonly picks: List<Pick> = [],
+}
+  claim every pick in @picks { pick.level <= @level }
+  claim every i, a in @picks {
+    every j, b in @picks {
+      if i < j { a.level <= b.level }
+    }
+  }
+
+pub fn Hero.new() -> Hero { Hero {} }
+
+pub fn Hero.background(self) -> read Pick? {
+  @picks.first_where(pick => pick.choice.section is :background)
+}
+
+pub fn Hero.add_pick(edit self, pick: Pick) {
+  require pick.level <= @level
+  claim @picks.has(pick)
+
+  // No other pick is lost, except that a background replaces the one before it.
+  claim every other in old @picks {
+    @picks.has(other)
+      or (other.choice.section is :background and pick.choice.section is :background)
+  }
+
+  if pick.choice.section is :background {
+    @picks.retain(other => other.choice.section is not :background)
+  }
+
+  @picks.insert(@picks.find_where(other => pick.comes_before(other)) else @picks.size, pick)
+}
+
+// Gives back one rank, if the hero took any at that level.
+pub fn Hero.drop_pick(edit self, pick: Pick) {
+  claim every other in old @picks { @picks.has(other) or other == pick }
+  claim @picks.size == old @picks.size - if (old @picks).has(pick) { 1 } else { 0 }
+
+  if @picks.find_last_where(other => other == pick) is some(index) { _ = @picks.remove(index) }
+}
+
+pub fn Hero.add_level(edit self) { @level += 1 }
+
+// Takes away the highest level, with the picks that were made at it.
+pub fn Hero.remove_level(edit self) {
+  require @level > 1
+  claim @picks == (old @picks).filter(pick => pick.level < old @level)
+
+  removed = @level
+  @picks.retain(pick => pick.level < removed)
+  @level -= 1
+}
