@@ -83,8 +83,8 @@
                  {"to": "Guard", "kind": "training", "amount": 1}]},
     {"name": "Old Almanac", "about": "You've read it so often that it's yours.", "price": 1,
      "needs": [{"score": ["Wits", 3]}],
-     "bonuses": [{"to": "Tide Lore", "kind": "training", "amount": 2}],
-     "grants": {"skill": 2}},
+     "bonuses": [{"to": "Tide Lore", "kind": "training", "amount": 2},
+                 {"to": "Mending", "kind": "training", "amount": 2}]},
     {"name": "Salvage Rights", "about": "A paper says that it's all legal.", "price": 1,
      "needs": [{"score": ["Parley", 3]}],
      "grants": {"coin": 25}},

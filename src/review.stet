@@ -1,0 +1,71 @@
+// Decides which of a hero's picks are legal, by replaying them in order from the start.
+import ./hero { Hero }
+import ./pick { Outcome, Pick, Verdict }
+import ./rulebook { Choice, Level, Need, Rulebook }
+import ./standing { Standing }
+
+pub fn is_met(need: Need, standing: Standing) -> Bool {
+  match need {
+    :level(least) => standing.level >= least
+    :score(name, least) => standing.score(name) >= least
+    :has(name) => standing.rank(name) > 0
+  }
+}
+
+// Says what happens if a hero with this standing takes the choice, or its next rank.
+pub fn judge(standing: Standing, choice: Choice) -> Outcome {
+  rank = standing.rank(choice.name)
+  price = choice.prices.get(rank) else return :marked(:no_more_ranks)
+  max_rank = standing.book.levels[standing.level - 1].max_rank
+  if choice.section.has_ranks and rank >= max_rank { return :marked(:above_max_rank(max_rank)) }
+  if choice.needs.first_where(need => not is_met(need, standing)) is some(need) {
+    return :marked(:unmet(need))
+  }
+
+  currency = choice.section.currency
+  left = standing.left(currency)
+  if price > left { return :marked(:cannot_afford(currency, price, left)) }
+  :paid(price)
+}
+
+// Returns a verdict for each of the hero's picks.
+pub fn review(book: Rulebook, hero: Hero) -> List<Verdict> {
+  var verdicts = List<Verdict>()
+  for pick in hero.picks {
+    outcome = judge(Standing { book, level: pick.level, history: verdicts }, pick.choice)
+    verdicts.push(Verdict { pick, outcome })
+  }
+
+  verdicts
+}
+
+// The standing once all of a level's picks have been made.
+pub fn standing_at(book: Rulebook, verdicts: [Verdict], level: Level) -> Standing {
+  end = verdicts.find_where(verdict => verdict.pick.level > level) else verdicts.size
+  Standing { book, level, history: verdicts[..end] }
+}
+
+// The standing that a new pick would be judged by.
+pub fn standing_before(book: Rulebook, verdicts: [Verdict], pick: Pick) -> Standing {
+  end = verdicts.find_where(verdict => pick.comes_before(verdict.pick)) else verdicts.size
+  Standing { book, level: pick.level, history: verdicts[..end] }
+}
+
+// Says whether the player may add this pick. It has to be legal, and can't use points that its own
+// level has already spent. It may use those of a later level, whose picks are then marked.
+pub fn offer(book: Rulebook, verdicts: [Verdict], pick: Pick) -> Outcome {
+  before = standing_before(book, verdicts, pick)
+  outcome = judge(before, pick.choice)
+  :paid(price) = outcome else return outcome
+
+  currency = pick.choice.section.currency
+  var left = before.left(currency), spare = left
+  for verdict in verdicts[before.history.size..] {
+    if verdict.pick.level > pick.level { break }
+    left -= verdict.cost(currency)
+    spare = min(spare, left)
+    left += verdict.grant(currency)
+  }
+
+  if price > spare { :marked(:cannot_afford(currency, price, spare)) } else { outcome }
+}

@@ -1,0 +1,68 @@
+import ./helpers { hero_with, pick_of }
+import ./pick { Problem }
+import ./rulebook_file
+
+fn marks(levels: [Str]) -> List<(Int, Text, Problem)> {
+  book = rulebook_file.built_in()
+  var marked = List<(Int, Text, Problem)>()
+  for Verdict { pick, outcome } in review(book, hero_with(book, levels)) {
+    if outcome is :marked(problem) { marked.push((pick.level, pick.choice.name, problem)) }
+  }
+
+  marked
+}
+
+fn offered(levels: [Str], level: Level, name: Str) -> Outcome {
+  book = rulebook_file.built_in()
+  offer(book, review(book, hero_with(book, levels)), pick_of(book, level, name))
+}
+
+test "a later gain doesn't make an earlier pick legal" {
+  expect marks(["Might", "Brawler", "Might"]) == [(2, "Brawler", :unmet(:score("Might", 2)))]
+  expect marks(["Might", "Brawler, Might"]).is_empty()
+}
+
+test "later coins don't pay for earlier gear" {
+  expect marks(["Might, Sharkskin Jack, Hagstone, Sling", "", ""])
+    == [(1, "Hagstone", :cannot_afford(:coin, 14, 11))]
+}
+
+test "gear helps a talent only from the next level" {
+  expect marks(["Might", "", "Whalebone Belt, Brawler"]).size == 1
+  expect marks(["Might", "", "Whalebone Belt", "Brawler"]).is_empty()
+}
+
+test "a pick can't meet its own need" {
+  expect marks(["Grace, Sneaking, Sneaking", "Fog Step"])
+    == [(2, "Fog Step", :unmet(:score("Sneaking", 5)))]
+}
+
+test "bonuses that don't stack don't meet a need together" {
+  // Lamp Ward and Kindler both give training, so Lampcraft is Heart 2, one rank and 2.
+  book = rulebook_file.built_in()
+  verdicts = review(book, hero_with(book, ["Lamp Ward, Heart, Lampcraft", "Kindler"]))
+  standing = standing_at(book, verdicts, 2)
+  expect is_met(:score("Lampcraft", 5), standing) and not is_met(:score("Lampcraft", 6), standing)
+}
+
+test "a mark spreads to the picks that depend on it" {
+  later = ["Armor Drill", "", "Might, Might, Crabshell Plate"]
+  expect marks(["Wrecker, Might"] + later).is_empty()
+  expect marks(["Smuggler, Might"] + later) == [
+    (2, "Armor Drill", :unmet(:score("Might", 2))),
+    (4, "Crabshell Plate", :unmet(:has("Armor Drill"))),
+  ]
+}
+
+test "ranks are limited by level, and a talent is taken once" {
+  expect marks(["Wits, Wits, Wits", "", "Wits", "Wits"]) == [(3, "Wits", :above_max_rank(3))]
+  expect marks(["", "Sea Legs", "Sea Legs"]) == [(3, "Sea Legs", :no_more_ranks)]
+  expect marks(["", "Whalebone Belt"]) == [(2, "Whalebone Belt", :unmet(:level(3)))]
+}
+
+test "a new pick can't take points from its own level, but can from a later one" {
+  expect offered(["Hagstone, Storm Lantern, Felt Boots, Rope and Grapnel"], 1, "Oilskin Coat")
+    == :marked(:cannot_afford(:coin, 6, 3))
+  expect offered(["", "", "Whalebone Belt, Hagstone"], 1, "Rope and Grapnel") == :paid(6)
+  expect offered(["Wits, Wits"], 1, "Wits") == :paid(2)
+}
