@@ -1,8 +1,8 @@
 // Decides which of a hero's picks are legal, by replaying them in order from the start.
 import ./hero { Hero }
 import ./pick { Outcome, Pick, Verdict }
-import ./rulebook { Choice, Level, Need, Rulebook }
-import ./standing { Standing }
+import ./rulebook { Choice, Currency, Level, Need, Rulebook }
+import ./standing { Standing, balance }
 
 pub fn is_met(need: Need, standing: Standing) -> Bool {
   match need {
@@ -12,8 +12,21 @@ pub fn is_met(need: Need, standing: Standing) -> Bool {
   }
 }
 
+spec fn is_legal(standing: Standing, choice: Choice) -> Bool {
+  next_rank = standing.rank(choice.name) + 1
+  currency = choice.section.currency
+  next_rank <= choice.prices.size
+    and (not choice.section.has_ranks
+      or next_rank <= standing.book.levels[standing.level - 1].max_rank)
+    and choice.needs.all(need => is_met(need, standing))
+    and standing.spent(currency) + choice.prices[next_rank - 1] <= standing.earned(currency)
+}
+
 // Says what happens if a hero with this standing takes the choice, or its next rank.
 pub fn judge(standing: Standing, choice: Choice) -> Outcome {
+  claim (result is :paid(_)) == is_legal(standing, choice)
+  claim if result is :paid(price) { price == choice.prices[standing.rank(choice.name)] }
+
   rank = standing.rank(choice.name)
   price = choice.prices.get(rank) else return :marked(:no_more_ranks)
   max_rank = standing.book.levels[standing.level - 1].max_rank
@@ -30,8 +43,42 @@ pub fn judge(standing: Standing, choice: Choice) -> Outcome {
 
 // Returns a verdict for each of the hero's picks.
 pub fn review(book: Rulebook, hero: Hero) -> List<Verdict> {
+  // No pick is dropped, and each is judged at its own level by the verdicts before it.
+  claim result.size == hero.picks.size
+  claim every i, verdict in result { verdict.pick == hero.picks[i] }
+  claim every i, verdict in result {
+    verdict.outcome == judge(
+      Standing { book, level: verdict.pick.level, history: result[..i] },
+      verdict.pick.choice,
+    )
+  }
+
+  // Each price was paid from points that the hero had by then.
+  claim every i, verdict in result {
+    every currency: Currency {
+      verdict.cost(currency) == 0
+        or verdict.cost(currency) <= balance(book, verdict.pick.level, result[..i], currency)
+    }
+  }
+
   var verdicts = List<Verdict>()
-  for pick in hero.picks {
+  for at, pick in hero.picks {
+    invariant verdicts.size == at
+    invariant every i, verdict in verdicts { verdict.pick == hero.picks[i] }
+    invariant every i, verdict in verdicts {
+      verdict.outcome == judge(
+        Standing { book, level: verdict.pick.level, history: verdicts[..i] },
+        verdict.pick.choice,
+      )
+    }
+
+    invariant every i, verdict in verdicts {
+      every currency: Currency {
+        verdict.cost(currency) == 0
+          or verdict.cost(currency) <= balance(book, verdict.pick.level, verdicts[..i], currency)
+      }
+    }
+
     outcome = judge(Standing { book, level: pick.level, history: verdicts }, pick.choice)
     verdicts.push(Verdict { pick, outcome })
   }
@@ -41,6 +88,10 @@ pub fn review(book: Rulebook, hero: Hero) -> List<Verdict> {
 
 // The standing once all of a level's picks have been made.
 pub fn standing_at(book: Rulebook, verdicts: [Verdict], level: Level) -> Standing {
+  claim result.level == level and result.history == verdicts[..result.history.size]
+  claim every verdict in result.history { verdict.pick.level <= level }
+  claim if verdicts.get(result.history.size) is some(next) { next.pick.level > level }
+
   end = verdicts.find_where(verdict => verdict.pick.level > level) else verdicts.size
   Standing { book, level, history: verdicts[..end] }
 }

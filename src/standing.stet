@@ -56,8 +56,20 @@ pub fn Standing.spent(self, currency: Currency) -> Int {
   @history.sum(verdict => Int(verdict.cost(currency)))
 }
 
+pub spec fn from_levels(book: Rulebook, level: Int, currency: Currency) -> Int {
+  book.levels[..level.clamp(0, book.levels.size)].sum(rule => Int(rule.grants.of(currency)))
+}
+
+// The points left after this history, for proofs.
+pub spec fn balance(book: Rulebook, level: Int, history: [Verdict], currency: Currency) -> Int {
+  from_levels(book, level, currency)
+    + history.sum(verdict => Int(verdict.grant(currency)))
+    - history.sum(verdict => Int(verdict.cost(currency)))
+}
+
 pub fn Standing.left(self, currency: Currency) -> Int {
   claim @spent(currency) + result == @earned(currency)
+  claim result == balance(@book, @level, @history, currency)
 
   @earned(currency) - @spent(currency)
 }

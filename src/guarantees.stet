@@ -1,0 +1,74 @@
+// What's proved of a whole review, for every rulebook and every hero. Nothing here is run.
+import ./hero { Hero }
+import ./pick { Verdict }
+import ./review { judge, review, standing_at }
+import ./rulebook { Currency, Level, Rulebook }
+import ./standing { Standing, balance, from_levels }
+
+// If two heroes begin with the same picks, those get the same verdicts, whatever comes after them.
+pub proof fn later_picks_change_nothing(book: Rulebook, a: Hero, b: Hero, shared: Size) {
+  require shared <= a.picks.size, shared <= b.picks.size
+  require identical(a.picks[..shared], b.picks[..shared])
+  claim if review(book, a) returns first {
+    if review(book, b) returns second { identical(first[..shared], second[..shared]) }
+  }
+
+  if review(book, a) returns first {
+    if review(book, b) returns second { replays_agree(book, first, second, shared) }
+  }
+}
+
+// At no level has a hero spent more than they had earned by then.
+pub proof fn never_in_debt(book: Rulebook, hero: Hero, level: Level, currency: Currency) {
+  claim standing_at(book, review(book, hero), level).left(currency) >= 0
+
+  verdicts = review(book, hero)
+  solvent_after(book, verdicts, standing_at(book, verdicts, level).history.size, level, currency)
+}
+
+proof fn replays_agree(book: Rulebook, a: [Verdict], b: [Verdict], shared: Size) {
+  require shared <= a.size, shared <= b.size
+  require every i in 0..shared { identical(a[i].pick, b[i].pick) }
+  require every i, verdict in a {
+    verdict.outcome
+      == judge(Standing { book, level: verdict.pick.level, history: a[..i] }, verdict.pick.choice)
+  }
+
+  require every i, verdict in b {
+    verdict.outcome
+      == judge(Standing { book, level: verdict.pick.level, history: b[..i] }, verdict.pick.choice)
+  }
+
+  claim identical(a[..shared], b[..shared])
+
+  if shared > 0 { replays_agree(book, a, b, shared - 1) }
+}
+
+proof fn income_grows(book: Rulebook, earlier: Level, later: Level, currency: Currency) {
+  require earlier <= later
+  claim 0 <= from_levels(book, earlier, currency) <= from_levels(book, later, currency)
+}
+
+proof fn solvent_after(
+  book: Rulebook,
+  verdicts: [Verdict],
+  done: Size,
+  level: Level,
+  currency: Currency,
+) {
+  require done <= verdicts.size
+  require done == 0 or verdicts[done - 1].pick.level <= level
+  require every i in 1..verdicts.size { verdicts[i - 1].pick.level <= verdicts[i].pick.level }
+  require every i, verdict in verdicts {
+    verdict.cost(currency) == 0
+      or verdict.cost(currency) <= balance(book, verdict.pick.level, verdicts[..i], currency)
+  }
+
+  claim balance(book, level, verdicts[..done], currency) >= 0
+
+  if done > 0 {
+    taken_at = verdicts[done - 1].pick.level
+    solvent_after(book, verdicts, done - 1, taken_at, currency)
+    income_grows(book, taken_at, level, currency)
+  }
+}
