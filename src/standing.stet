@@ -14,9 +14,7 @@ pub fn Standing.rank(self, name: Str) -> Size {
 pub fn Standing.number(self, stat: Stat) -> Number {
   var number = Number.new()
   if stat.base > 0 { number.add("Base", stat.base) }
-  if stat.per_level > 0 {
-    number.add("Level {@level} x {stat.per_level}", @level * stat.per_level)
-  }
+  if stat.per_level > 0 { number.add("Level", @level * stat.per_level) }
 
   for name in stat.adds {
     // An ability adds no others, so its ranks and bonuses are all of its score.

@@ -1,0 +1,121 @@
+// The printable sheet, as plain text.
+import unicode
+import ./hero { Hero }
+import ./number { Part }
+import ./pick { Verdict }
+import ./review { review, standing_at }
+import ./rulebook { Currency, Rulebook, Section, StatGroup }
+import ./standing { Standing }
+import ./wording
+
+const page_width = 74
+const label_width = 18
+
+type Sheet { lines: List<Text> = [] }
+
+pub fn sheet(book: Rulebook, hero: Hero) -> Text {
+  verdicts = review(book, hero)
+  standing = standing_at(book, verdicts, hero.level)
+  counted = verdicts.filter(verdict => verdict.counts())
+
+  var page = Sheet {}
+  page.lines.push("=".repeat(page_width))
+  page.paragraph("", "{wording.name(hero)}, {wording.career(hero)}")
+  page.paragraph("", book.title)
+  page.lines.push("=".repeat(page_width))
+  page.warnings(hero, verdicts)
+  for group in StatGroup.all { page.stats(standing, group) }
+  for section in [Section.talent, Section.gear] { page.features(counted, section) }
+  page.points(standing)
+  page.choices_by_level(counted)
+  page.lines.join("\n")
+}
+
+fn Sheet.heading(edit self, title: Str) { @lines.extend(["", unicode.upper(title)]) }
+
+// Fills a column to the right of `start`, breaking lines only between the pieces.
+fn Sheet.flow(edit self, start: Str, pieces: [Text], separator: Str) {
+  var line: Text = start
+  for index, piece in pieces {
+    word = if index + 1 < pieces.size { "{piece}{separator}" } else { piece }
+    if index > 0 and unicode.display_width("{line} {word}") > page_width {
+      @lines.push(replace(edit line, " ".repeat(unicode.display_width(start))))
+    } else if index > 0 {
+      line.add(" ")
+    }
+
+    line.add(word)
+  }
+
+  @lines.push(line.trim_end())
+}
+
+fn Sheet.paragraph(edit self, start: Str, text: Str) {
+  @flow(start, text.words().map(word => copy word), "")
+}
+
+fn labeled(label: Str) -> Text { "  {unicode.pad_end(label, label_width)} " }
+
+// These come first, so that nobody at the table misses them.
+fn Sheet.warnings(edit self, hero: Hero, verdicts: [Verdict]) {
+  if hero.background() is not none and verdicts.all(verdict => verdict.counts()) { return }
+  @heading("Not ready to play")
+  if hero.background() is none { @paragraph("  ! ", "No background has been chosen.") }
+  for Verdict { pick, outcome } in verdicts {
+    if outcome is :marked(problem) {
+      reason = wording.problem(problem, pick.choice)
+      @paragraph("  ! ", "Level {pick.level}: {pick.choice.name} doesn't count. It {reason}.")
+    }
+  }
+}
+
+fn Sheet.stats(edit self, standing: Standing, group: StatGroup) {
+  @heading(group.title)
+  for stat in standing.book.stats {
+    if stat.group != group { continue }
+    number = standing.number(stat)
+    start = labeled(stat.name) + "{number.total}".pad_start(3) + "   "
+    @flow(start, number.parts.filter(part => part.counts).map(term), " +")
+    for part in number.parts {
+      if not part.counts {
+        @paragraph(" ".repeat(unicode.display_width(start)), "{term(part)} doesn't stack")
+      }
+    }
+  }
+}
+
+fn term(part: Part) -> Text {
+  kind = part.kind else return "{part.source} {part.amount}"
+  "{part.source} {part.amount} ({kind})"
+}
+
+fn Sheet.features(edit self, counted: [Verdict], section: Section) {
+  held = counted.filter(verdict => verdict.pick.choice.section == section)
+  if not held.is_empty() { @heading(section.title) }
+  for verdict in held {
+    @flow(labeled(verdict.pick.choice.name), wording.effects(verdict.pick.choice), ",")
+  }
+}
+
+fn Sheet.points(edit self, standing: Standing) {
+  @lines.extend(["", "{"POINTS".pad_end(label_width + 3)} spent  +  left  =  earned"])
+  for currency in Currency.all {
+    spent = "{standing.spent(currency)}".pad_start(6)
+    left = "{standing.left(currency)}".pad_start(8)
+    earned = "{standing.earned(currency)}".pad_start(10)
+    @lines.push("{labeled(currency.title)}{spent} {left} {earned}")
+  }
+}
+
+fn Sheet.choices_by_level(edit self, counted: [Verdict]) {
+  if not counted.is_empty() { @heading("Choices by level") }
+  for level in counted.chunks_by(verdict => verdict.pick.level) {
+    var names = List<Text>()
+    for ranks in level.chunks_by(verdict => verdict.pick.choice.position) {
+      choice = ranks[0].pick.choice
+      names.push(if choice.section.has_ranks { "{choice.name} +{ranks.size}" } else { choice.name })
+    }
+
+    @flow("  Level {level[0].pick.level}  ", names, ",")
+  }
+}

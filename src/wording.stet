@@ -1,0 +1,47 @@
+// The words that the screen and the sheet share.
+import ./hero { Hero }
+import ./pick { Problem }
+import ./rulebook { Choice, Currency, Need }
+
+pub fn signed(amount: Int) -> Text {
+  if amount < 0 { "{amount}" } else { "+{amount}" }
+}
+
+pub fn need(wanted: Need) -> Text {
+  match wanted {
+    :level(least) => "level {least}"
+    :score(name, least) => "{name} {least}"
+    :has(name) => name
+  }
+}
+
+pub fn problem(found: Problem, choice: Choice) -> Text {
+  match found {
+    :no_more_ranks => if choice.section.has_ranks {
+      "has no more ranks"
+    } else {
+      "is already taken"
+    }
+    :above_max_rank(most) => "stops at rank {most} at this level"
+    :unmet(wanted) => "needs {need(wanted)}"
+    :cannot_afford(currency, price, left) => "costs {currency.quantity(price)}, with {left} left"
+  }
+}
+
+// Lists a choice's bonuses and the points that it grants.
+pub fn effects(choice: Choice) -> List<Text> {
+  var listed = choice.bonuses.map(bonus => "+{bonus.amount} {bonus.to} ({bonus.kind})")
+  for currency in Currency.all {
+    grant = choice.grants.of(currency)
+    if grant > 0 { listed.push("+{currency.quantity(grant)}") }
+  }
+
+  listed
+}
+
+pub fn name(hero: Hero) -> Text { hero.name else "A nameless hero" }
+
+pub fn career(hero: Hero) -> Text {
+  background = hero.background() else return "level {hero.level}"
+  "level {hero.level} {background.choice.name}"
+}
