@@ -1,0 +1,54 @@
+import ./helpers { hero_with }
+import ./rulebook_file
+
+fn app_with(levels: [Str]) -> App {
+  book = rulebook_file.built_in()
+  App.new(book, hero_with(book, levels))
+}
+
+fn App.select(edit self, page: Page, name: Str) {
+  @page = page
+  @row = page.rows(@book).find_where(pick => pick.choice.name == name) else panic("no {name}")
+}
+
+test "the pages run from the background to the sheet, with one for each later level" {
+  var app = app_with(["", ""]), titles = List<Text>()
+  app.turn_page(-1)
+  for _ in 0..7 {
+    titles.push(app.page.title())
+    app.turn_page(1)
+  }
+
+  expect titles == ["Background", "Abilities", "Skills", "Gear", "Level 2", "Sheet", "Sheet"]
+}
+
+test "a choice that isn't legal is refused, with the reason" {
+  var app = app_with(["Smuggler"])
+  app.select(:first_level(:gear), "Boat Hook")
+  app.take_selected()
+  expect app.notice == :warning("Boat Hook needs Might 2.") and app.hero.picks.size == 1
+}
+
+test "changing the background marks later picks, and changing it back restores them" {
+  var app = app_with(["Wrecker, Might, Boat Hook", "Brawler"])
+  start = app.verdicts()
+  app.select(:first_level(:background), "Smuggler")
+  app.toggle_selected()
+  expect app.notice == :warning("Now marked: Boat Hook (level 1), Brawler (level 2).")
+
+  app.select(:first_level(:background), "Wrecker")
+  app.toggle_selected()
+  expect app.notice == :info("Legal again: Boat Hook (level 1), Brawler (level 2).")
+  expect app.verdicts() == start
+}
+
+test "a marked pick can be dropped, but only on its own page" {
+  var app = app_with(["", "Brawler", ""])
+  app.select(:later_level(3), "Brawler")
+  app.drop_selected()
+  expect app.notice == :warning("Brawler wasn't taken on this page.")
+
+  app.select(:later_level(2), "Brawler")
+  app.toggle_selected()
+  expect app.hero.picks.is_empty()
+}

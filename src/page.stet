@@ -1,0 +1,46 @@
+// The wizard's pages. Level 1 has one for each of its sections, and each later level has one.
+import ./pick { Pick }
+import ./rulebook { Level, Rulebook, Section }
+
+const first_level_sections = [Section.background, Section.ability, Section.skill, Section.gear]
+
+pub type Page = first_level(Section) | later_level(Level) | sheet
+
+pub fn pages(hero_level: Level) -> List<Page> {
+  var all = first_level_sections.map(section => Page.first_level(section))
+  for level in 2..=hero_level { all.push(:later_level(level)) }
+  all.push(:sheet)
+  all
+}
+
+// Returns none if no page offers this pick.
+pub fn page_of(pick: Pick) -> Page? {
+  section = pick.choice.section
+  if pick.level == 1 {
+    if first_level_sections.has(section) { :first_level(section) } else { none }
+  } else {
+    if section is :background { none } else { :later_level(pick.level) }
+  }
+}
+
+pub fn Page.level(self) -> Level? {
+  match self {
+    :first_level(_) => 1
+    :later_level(level) => level
+    :sheet => none
+  }
+}
+
+pub fn Page.title(self) -> Text {
+  match self {
+    :first_level(section) => section.title
+    :later_level(level) => "Level {level}"
+    :sheet => "Sheet"
+  }
+}
+
+// The picks that this page offers, one for each row.
+pub fn Page.rows(self, book: Rulebook) -> List<Pick> {
+  level = @level() else return []
+  book.choices.map(choice => Pick { level, choice }).filter(pick => page_of(pick) == self)
+}
