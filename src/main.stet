@@ -6,8 +6,10 @@ import io
 import screen_io { ScreenIo }
 import terminal
 import extra/term_ui as ui
-import ./rulebook { Rulebook }
+import ./app { App }
+import ./hero { Hero }
 import ./rulebook_file
+import ./sheet { sheet }
 import ./view
 
 // Builds a hero for a tabletop game.
@@ -17,10 +19,10 @@ data Options is cli.Cli {}
 const time_to_stop = 5s
 
 // Takes over the terminal, runs the view until it ends, and then puts the terminal back.
-fn run_on_screen(edit book: Rulebook) -> ui.Ending {
+fn run_on_screen(edit app: App) -> ui.Ending {
   (ending, received) = terminal.full_screen(time_to_stop, screen => with ScreenIo = screen.io() {
-    ui.run(edit book, (edit draft, edit provider) => with ui.View = edit provider {
-      view.show(draft)
+    ui.run(edit app, (edit draft, edit provider) => with ui.View = edit provider {
+      view.show(edit draft)
     })
   })
 
@@ -31,12 +33,12 @@ fn run_on_screen(edit book: Rulebook) -> ui.Ending {
 
 fn main() -> u8 {
   _ = cli.read<Options>("hero") catch e { return cli.report(e) }
-  var book = rulebook_file.built_in()
-  ending = run_on_screen(edit book) catch e {
+  var app = App.new(rulebook_file.built_in(), Hero.new())
+  ending = run_on_screen(edit app) catch e {
     return io.report(1, "hero: can't use the terminal: {e}")
   }
 
-  // Save the user's work however it ended, but act on what they chose only after a quit.
+  if ending is :quit { Console.print(sheet(app.book, app.hero)) }
   match ending {
     :quit => 0
     :interrupted => 130  // as a shell reports Ctrl-C

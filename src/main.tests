@@ -10,12 +10,13 @@ with Env = FakeEnv.new(),
   Stdout, Console = FakeStdout.new(),
   Terminal = FakeTerminal.new()
 
-test "q quits, and the terminal is put back" {
+test "q puts the terminal back, and prints the sheet" {
   // If the q were lost, the program would rightly keep running.
   run_as_written()
+  Stdin.after(1s, " ")
   Stdin.after(2s, "q")
   expect main() == 0 and Terminal.mode is :normal
-  expect Stdout.out.contains("Wrecker")
+  expect Stdout.out.contains("A nameless hero, level 1 Wrecker\nLantern Coast\n")
 }
 
 test "Ctrl-C isn't a success" {

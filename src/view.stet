@@ -1,14 +1,86 @@
-// What the screen shows, and what each key does.
+// The frame around every page, and the keys that work on all of them.
 import extra/term_ui as ui
-import ./rulebook { Rulebook }
+import extra/tui { Run, Style }
+import ./app { App, marked }
+import ./choices_view
+import ./page { Page, page_of, pages }
+import ./pick { Verdict }
+import ./sheet { sheet }
+import ./styles
+import ./wording
 
-pub fn show(book: Rulebook) {
-  ui.panel(book.title, height: :fill, () => {
-    for choice in book.choices {
-      if choice.section is :background { ui.label("{choice.name}: {choice.about}") }
-    }
+const key_hints = "←→ page  ↑↓ move  + take  - drop  q quit"
+
+// This runs several times for each key, so the state only changes inside a handler.
+pub fn show(edit app: App) {
+  ui.intercept_keys(_ => {
+    app.notice = :quiet
+    false
   })
 
-  if ui.is_pressed(:char('q'), help: "quit") { ui.quit() }
-  ui.key_help()
+  verdicts = app.verdicts()
+  header(app, verdicts)
+  page_tabs(app, verdicts)
+  if app.page is :sheet {
+    sheet_page(app)
+  } else {
+    ui.row(height: :fill, () => choices_view.show(edit app, verdicts))
+  }
+
+  status_line(app)
+
+  if ui.is_pressed(:left) { app.turn_page(-1) }
+  if ui.is_pressed(:right) { app.turn_page(1) }
+  if ui.is_pressed(:char('q')) { ui.quit() }
+}
+
+fn header(app: App, verdicts: [Verdict]) {
+  ui.row(gap: 2, padding: (1, 0), () => {
+    ui.label(
+      "{wording.name(app.hero)}, {wording.career(app.hero)}",
+      style: styles.strong,
+      width: :fill,
+    )
+    marks = marked(verdicts).size
+    if marks > 0 { ui.label("! {marks} marked", style: styles.bad) }
+    ui.label(app.book.title, style: styles.accent)
+  })
+}
+
+fn page_tabs(app: App, verdicts: [Verdict]) {
+  marked_pages = marked(verdicts).filter_map(page_of)
+  var runs = List<Run>(), width = 0, current_end = 0
+  for page in pages(app.hero.level) {
+    has_mark = marked_pages.has(page)
+    text = " {short_title(page)}{if has_mark { "!" } else { " " }}"
+    style = if has_mark { styles.bad } else { styles.plain }
+    runs.push(Run { text, style: Style { ..style, reverse: page == app.page } })
+    width += text.size
+    if page == app.page { current_end = width }
+  }
+
+  // If the tabs don't all fit, they scroll to keep the current one in view.
+  ui.with_size(height: :fixed(1), (columns, _) => {
+    ui.styled_text(runs, wraps: false, first_column: max(current_end + 1 - columns, 0))
+  })
+}
+
+fn short_title(page: Page) -> Text {
+  if page is :later_level(level) { "L{level}" } else { page.title() }
+}
+
+fn sheet_page(app: App) {
+  text = sheet(app.book, app.hero)
+  lines = text.lines()
+  ui.panel("Your sheet, which is printed when you quit", height: :fill, padding: (1, 0), () => {
+    ui.scroll_list("sheet", lines.size, index => ui.label(lines[index]))
+  })
+}
+
+fn status_line(app: App) {
+  ui.column(padding: (1, 0), () => match app.notice {
+    :quiet => ui.label(key_hints, style: styles.muted)
+    :info(text) => ui.label(text, style: styles.good)
+    :warning(text) => ui.label(text, style: styles.bad)
+  })
 }

@@ -1,0 +1,45 @@
+// A Session runs the view with no terminal.
+import ./helpers { hero_with }
+import ./rulebook_file
+
+const down = "\x1b[B"
+const right = "\x1b[C"
+const left = "\x1b[D"
+
+type Player { app: App, session: ui.Session }
+
+fn Player.new(levels: [Str]) -> Player {
+  book = rulebook_file.built_in()
+  Player { app: App.new(book, hero_with(book, levels)), session: ui.Session.new((80, 24)) }
+}
+
+// Types the keys, and returns the text on the screen.
+fn Player.press(edit self, keys: Str) -> Text {
+  @session.send_keys(keys)
+  @session.render((edit provider) => with ui.View = edit provider { show(edit @app) }).text()
+}
+
+test "a hero is built page by page, and ends on the sheet" {
+  var player = Player([""])
+  expect player.press(" ").contains("[x] Wrecker")
+  expect player.press("{right}+++-").contains("Abilities: 6 ability points left")
+  expect player.press("{right}\r").contains("Skills: 5 skill points left")
+  expect player.press("{right}{down} ").contains("[x] Boat Hook")
+  expect player.press(right).contains("Strike               5   Might 3 + Boat Hook 2 (weapon)")
+}
+
+test "a refusal is shown until the next key" {
+  var player = Player([""])
+  expect player.press("{right}++++").contains("Might stops at rank 3 at this level.")
+  expect player.press(down).contains("q quit")
+}
+
+test "a mark shows in the header, on its page's tab and on its row" {
+  var player = Player(["Wrecker, Might, Boat Hook"])
+  changed = player.press("{down} ")
+  expect changed.contains("! 1 marked") and changed.contains("Gear!")
+  gear = player.press("{right}{right}{right}{down}")
+  expect gear.contains("[x] Boat Hook        ! needs Might 2")
+  expect gear.contains("Doesn't count: it needs Might 2.")
+  expect not player.press("{left}{left}+").contains("!")
+}
