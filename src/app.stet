@@ -9,11 +9,15 @@ import ./wording
 // What came of the last key.
 pub type Notice = quiet | info(Text) | warning(Text)
 
+pub type Dialog = parts
+
 pub type App {
   pub readonly book: Frozen<Rulebook>,
   pub readonly hero: Hero,
   pub readonly page: Page = :first_level(:background),
   pub row: Size = 0,
+  pub number_row: Size = 0,
+  pub dialog: Dialog? = none,
   pub notice: Notice = :quiet,
 }
 

@@ -12,8 +12,7 @@ import ./wording
 pub fn show(edit app: App, verdicts: [Verdict]) {
   rows = app.page.rows(app.book)
   ui.panel(title(app, verdicts), width: :fill, padding: (1, 0), () => {
-    // Each page has its own list, so that one's scroll position isn't carried to the next.
-    app.row = ui.list(app.page.title(), rows.size, app.row, index => {
+    app.row = ui.list("choices", rows.size, app.row, index => {
       pick = rows[index]
       starts_section = index == 0 or rows[index - 1].choice.section != pick.choice.section
       var runs = row(app.book, verdicts, pick)
@@ -80,7 +79,8 @@ fn status_of(book: Rulebook, verdicts: [Verdict], pick: Pick) -> (Text, Style) {
   if mark_on(verdicts, pick) is some(problem) { return ("! {brief(problem)}", styles.bad) }
   is_taken = verdicts.any(verdict => verdict.pick == pick)
   if choice.section is :background or (is_taken and not choice.section.has_ranks) {
-    return ("", if is_taken { styles.good } else { styles.plain })
+    gifts = wording.effects(choice, shows_kinds: false).join(", ")
+    return (gifts, if is_taken { styles.good } else { styles.plain })
   }
 
   match offer(book, verdicts, pick) {

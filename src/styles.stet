@@ -7,3 +7,4 @@ pub const muted = Style { dim: true }
 pub const accent = Style { color: :cyan }
 pub const good = Style { color: :green }
 pub const bad = Style { color: :red, bold: true }
+pub const points = Style { color: :yellow }

@@ -3,13 +3,17 @@ import extra/term_ui as ui
 import extra/tui { Run, Style }
 import ./app { App, marked }
 import ./choices_view
+import ./numbers_view
 import ./page { Page, page_of, pages }
 import ./pick { Verdict }
+import ./review { standing_at }
+import ./rulebook { Level }
 import ./sheet { sheet }
 import ./styles
 import ./wording
 
-const key_hints = "←→ page  ↑↓ move  + take  - drop  q quit"
+const key_hints = "←→ page  ↑↓ move  + take  - drop  Tab numbers  q quit"
+const number_hints = "←→ page  ↑↓ move  Enter show its parts  Tab choices  q quit"
 
 // This runs several times for each key, so the state only changes inside a handler.
 pub fn show(edit app: App) {
@@ -21,10 +25,10 @@ pub fn show(edit app: App) {
   verdicts = app.verdicts()
   header(app, verdicts)
   page_tabs(app, verdicts)
-  if app.page is :sheet {
-    sheet_page(app)
+  if app.page.level() is some(level) {
+    level_page(edit app, verdicts, level)
   } else {
-    ui.row(height: :fill, () => choices_view.show(edit app, verdicts))
+    sheet_page(app)
   }
 
   status_line(app)
@@ -69,6 +73,17 @@ fn short_title(page: Page) -> Text {
   if page is :later_level(level) { "L{level}" } else { page.title() }
 }
 
+fn level_page(edit app: App, verdicts: [Verdict], level: Level) {
+  book = copy app.book
+  standing = standing_at(book, verdicts, level)
+  ui.row(height: :fill, () => {
+    choices_view.show(edit app, verdicts)
+    numbers_view.show(edit app, standing)
+  })
+
+  if app.dialog is some(:parts) { numbers_view.parts_dialog(edit app, standing) }
+}
+
 fn sheet_page(app: App) {
   text = sheet(app.book, app.hero)
   lines = text.lines()
@@ -79,7 +94,8 @@ fn sheet_page(app: App) {
 
 fn status_line(app: App) {
   ui.column(padding: (1, 0), () => match app.notice {
-    :quiet => ui.label(key_hints, style: styles.muted)
+    :quiet =>
+      ui.label(if ui.has_focus("numbers") { number_hints } else { key_hints }, style: styles.muted)
     :info(text) => ui.label(text, style: styles.good)
     :warning(text) => ui.label(text, style: styles.bad)
   })

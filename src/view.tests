@@ -43,3 +43,21 @@ test "a mark shows in the header, on its page's tab and on its row" {
   expect gear.contains("Doesn't count: it needs Might 2.")
   expect not player.press("{left}{left}+").contains("!")
 }
+
+test "a number opens to show its parts, as they are at the page's level" {
+  var player = Player(["Wrecker, Oilskin Coat", "Sharkskin Jack"])
+  first = player.press("\t{down.repeat(9)}\r")
+  expect first.contains("Guard at level 1") and first.contains("+1  Oilskin Coat (armor)")
+  expect first.contains("= 11  Guard")
+
+  second = player.press("\r{right.repeat(4)}\r")
+  expect second.contains("(+1) Oilskin Coat (armor) doesn't stack")
+  expect second.contains("+2  Sharkskin Jack (armor)") and second.contains("= 12  Guard")
+}
+
+test "points open to show what was earned and spent" {
+  var player = Player(["Harbor Heir, Sling"])
+  screen = player.press("\t\r{down.repeat(3)}")
+  expect screen.contains("3 spent + 47 left = 50 earned")
+  expect screen.contains("+20  Harbor Heir, level 1") and screen.contains("-3  Sling, level 1")
+}

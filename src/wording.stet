@@ -29,8 +29,15 @@ pub fn problem(found: Problem, choice: Choice) -> Text {
 }
 
 // Lists a choice's bonuses and the points that it grants.
-pub fn effects(choice: Choice) -> List<Text> {
-  var listed = choice.bonuses.map(bonus => "+{bonus.amount} {bonus.to} ({bonus.kind})")
+pub fn effects(choice: Choice, shows_kinds: Bool = true) -> List<Text> {
+  var listed = choice.bonuses.map(bonus => {
+    if shows_kinds {
+      "+{bonus.amount} {bonus.to} ({bonus.kind})"
+    } else {
+      "+{bonus.amount} {bonus.to}"
+    }
+  })
+
   for currency in Currency.all {
     grant = choice.grants.of(currency)
     if grant > 0 { listed.push("+{currency.quantity(grant)}") }

@@ -1,0 +1,84 @@
+// The hero's numbers at the level of the current page, and the dialog that opens one.
+import unicode
+import extra/term_ui as ui
+import extra/tui { Style }
+import ./app { App }
+import ./number { Number, Part }
+import ./rulebook { Currency }
+import ./standing { Standing }
+import ./styles
+import ./wording
+
+// A row of the panel. The points come first, and then the stats.
+data Figure { name: Text, about: Text, number: Number, style: Style }
+
+fn figure_count(standing: Standing) -> Size { Currency.all.size + standing.book.stats.size }
+
+fn figure(standing: Standing, row: Size) -> Figure {
+  if Currency.all.get(row) is some(currency) {
+    about = "{standing.spent(currency)} spent + {standing.left(currency)} left = {standing.earned(currency)} earned"
+    return Figure {
+      name: currency.title,
+      about,
+      number: standing.ledger(currency),
+      style: styles.points,
+    }
+  }
+
+  stat = standing.book.stats[row - Currency.all.size]
+  style = match stat.group {
+    :ability => styles.strong
+    :derived => styles.accent
+    :skill => styles.plain
+  }
+
+  Figure { name: stat.name, about: stat.about, number: standing.number(stat), style }
+}
+
+pub fn show(edit app: App, standing: Standing) {
+  ui.panel("At level {standing.level}", width: :fixed(24), padding: (1, 0), () => {
+    app.number_row = ui.list("numbers", figure_count(standing), app.number_row, row => {
+      shown = figure(standing, row)
+      ui.row(gap: 1, style: shown.style, () => {
+        ui.label(shown.name, width: :fill)
+        ui.label("{shown.number.total} ")
+      })
+    })
+
+    if ui.is_pressed(:enter) or ui.is_pressed(:char(' ')) { app.dialog = :parts }
+  })
+}
+
+pub fn parts_dialog(edit app: App, standing: Standing) {
+  opened = figure(standing, app.number_row)
+  ui.dialog("parts", "{opened.name} at level {standing.level}", width: :fixed(60), () => {
+    ui.column(padding: (1, 0), () => {
+      ui.text(opened.about, style: Style { italic: true })
+      ui.separator()
+      for part in opened.number.parts { part_row(part) }
+      if opened.number.parts.is_empty() { ui.label("Nothing adds to it yet.", style: styles.muted) }
+      ui.separator()
+      ui.label(
+        "{unicode.pad_start("= {opened.number.total}", 6)}  {opened.name}",
+        style: styles.strong,
+      )
+      ui.label("↑↓ other numbers  Esc close", style: styles.muted, align: :right)
+    })
+
+    if ui.is_pressed(:up) and app.number_row > 0 { app.number_row -= 1 }
+    if ui.is_pressed(:down) and app.number_row + 1 < figure_count(standing) { app.number_row += 1 }
+    if ui.is_pressed(:escape) or ui.is_pressed(:enter) or ui.is_pressed(:char(' ')) {
+      app.dialog = none
+    }
+  })
+}
+
+fn part_row(part: Part) {
+  amount = wording.signed(part.amount)
+  source = if part.kind is some(kind) { "{part.source} ({kind})" } else { part.source }
+  if part.counts {
+    ui.text("{amount.pad_start(6)}  {source}")
+  } else {
+    ui.text("{"({amount})".pad_start(7)} {source} doesn't stack", style: styles.muted)
+  }
+}
