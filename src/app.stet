@@ -1,15 +1,19 @@
 // The state of the wizard, and what the player can do to it.
+import unicode
 import ./hero { Hero }
-import ./page { Page, pages }
+import ./page { Page, page_of, pages }
 import ./pick { Pick, Verdict }
 import ./review { offer, review }
-import ./rulebook { Rulebook }
+import ./rulebook { Line, Rulebook }
 import ./wording
 
 // What came of the last key.
 pub type Notice = quiet | info(Text) | warning(Text)
 
-pub type Dialog = parts
+pub type Dialog = parts | remove_level | name | help
+
+// The hero before a change, and where the player was.
+data Snapshot { hero: Hero, page: Page, row: Size }
 
 pub type App {
   pub readonly book: Frozen<Rulebook>,
@@ -18,7 +22,9 @@ pub type App {
   pub row: Size = 0,
   pub number_row: Size = 0,
   pub dialog: Dialog? = none,
+  pub typed_name: Text = "",
   pub notice: Notice = :quiet,
+  history: List<Frozen<Snapshot>> = [],  // The App is copied for each key, so these are shared.
 }
 
 pub fn App.new(take book: Rulebook, take hero: Hero) -> App { App { book: Frozen.of(book), hero } }
@@ -65,9 +71,82 @@ pub fn App.toggle_selected(edit self) {
   }
 }
 
+pub fn App.add_level(edit self) {
+  if @hero.level == @book.levels.size {
+    @notice = :warning("{@book.title} ends at level {@hero.level}.")
+    return
+  }
+
+  @change(hero => hero.add_level())
+  (@page, @row) = (:later_level(@hero.level), 0)
+}
+
+// The level's picks go with it, so the player is asked first.
+pub fn App.ask_to_remove_level(edit self) {
+  if @hero.level == 1 {
+    @notice = :warning("Level 1 can't be removed.")
+  } else {
+    @dialog = :remove_level
+  }
+}
+
+pub fn App.remove_level(edit self) {
+  require @hero.level > 1
+
+  removed = Page.later_level(@hero.level)
+  @change(hero => hero.remove_level())
+  if @page == removed {
+    (@page, @row) =
+      (if @hero.level == 1 { :first_level(:gear) } else { :later_level(@hero.level) }, 0)
+  }
+}
+
+// Selects the next marked pick, going round to the first after the last.
+pub fn App.go_to_next_mark(edit self) {
+  marks = marked(@verdicts())
+  first = marks.first() else {
+    @notice = :info("Nothing is marked.")
+    return
+  }
+
+  current = @selected()
+  next = marks.first_where(mark => current is some(pick) and pick.comes_before(mark)) else first
+  @page = page_of(next) else panic("every pick was made on a page")
+  @row = @page.rows(@book).find(next) else panic("a pick's page offers it")
+}
+
+pub fn App.ask_for_name(edit self) {
+  @typed_name = @hero.name else ""
+  @dialog = :name
+}
+
+// A blank name leaves the hero nameless.
+pub fn App.accept_name(edit self) {
+  typed = copy unicode.trim(@typed_name)
+  name = Line.of(typed)
+  if name is none and not typed.is_empty() {
+    @notice = :warning("A name can only have printable characters.")
+    return
+  }
+
+  @dialog = none
+  if name != @hero.name { @change(hero => hero.name = name) }
+}
+
+pub fn App.undo(edit self) {
+  last = @history.pop() else {
+    @notice = :info("There's nothing to undo.")
+    return
+  }
+
+  (@hero, @page, @row) = (last.hero, last.page, last.row)
+  @notice = :info("Undone.")
+}
+
 // Makes a change to the hero, and says what it did to the other picks.
 fn App.change(edit self, apply: fn(edit Hero)) {
   before = marked(@verdicts())
+  @history.push(Frozen.of(Snapshot { hero: @hero, page: @page, row: @row }))
   apply(edit @hero)
   after = marked(@verdicts())
 

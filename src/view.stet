@@ -3,6 +3,7 @@ import extra/term_ui as ui
 import extra/tui { Run, Style }
 import ./app { App, marked }
 import ./choices_view
+import ./dialogs
 import ./numbers_view
 import ./page { Page, page_of, pages }
 import ./pick { Verdict }
@@ -12,8 +13,8 @@ import ./sheet { sheet }
 import ./styles
 import ./wording
 
-const key_hints = "←→ page  ↑↓ move  + take  - drop  Tab numbers  q quit"
-const number_hints = "←→ page  ↑↓ move  Enter show its parts  Tab choices  q quit"
+const key_hints = "←→ page  + take  - drop  Tab numbers  l level up  n name  ? help  q quit"
+const number_hints = "←→ page  ↑↓ move  Enter show its parts  Tab choices  ? help  q quit"
 
 // This runs several times for each key, so the state only changes inside a handler.
 pub fn show(edit app: App) {
@@ -35,7 +36,23 @@ pub fn show(edit app: App) {
 
   if ui.is_pressed(:left) { app.turn_page(-1) }
   if ui.is_pressed(:right) { app.turn_page(1) }
+  if ui.is_pressed(:char('l')) { app.add_level() }
+  if ui.is_pressed(:char('x')) { app.ask_to_remove_level() }
+  if ui.is_pressed(:char('m')) {
+    app.go_to_next_mark()
+    ui.focus("choices")
+  }
+
+  if ui.is_pressed(:char('n')) { app.ask_for_name() }
+  if ui.is_pressed(:char('u')) { app.undo() }
+  if ui.is_pressed(:char('?')) { app.dialog = :help }
   if ui.is_pressed(:char('q')) { ui.quit() }
+  match app.dialog {
+    some(:remove_level) => dialogs.remove_level(edit app)
+    some(:name) => dialogs.name(edit app)
+    some(:help) => dialogs.help(edit app)
+    some(:parts) | none => {}  // The page draws a number's parts.
+  }
 }
 
 fn header(app: App, verdicts: [Verdict]) {
@@ -46,7 +63,7 @@ fn header(app: App, verdicts: [Verdict]) {
       width: :fill,
     )
     marks = marked(verdicts).size
-    if marks > 0 { ui.label("! {marks} marked", style: styles.bad) }
+    if marks > 0 { ui.label("! {marks} marked (m)", style: styles.bad) }
     ui.label(app.book.title, style: styles.accent)
   })
 }

@@ -1,4 +1,5 @@
 // A Session runs the view with no terminal.
+import random
 import ./helpers { hero_with }
 import ./rulebook_file
 
@@ -60,4 +61,80 @@ test "points open to show what was earned and spent" {
   screen = player.press("\t\r{down.repeat(3)}")
   expect screen.contains("3 spent + 47 left = 50 earned")
   expect screen.contains("+20  Harbor Heir, level 1") and screen.contains("-3  Sling, level 1")
+}
+
+test "each new level adds a page, up to the rulebook's last" {
+  var player = Player(["Wrecker"])
+  expect player.press("l").contains("Level 2: 9 ability points left")
+  last = player.press("lllllll")
+  expect last.contains("L2  L3  L4  L5  L6  L7  L8  Sheet")
+  expect last.contains("Lantern Coast ends at level 8.")
+}
+
+test "a level is removed only after y, and the first never is" {
+  var player = Player(["Wrecker"])
+  expect player.press("l+x").contains("1 choice made on its page")
+  expect player.press("n").contains("level 2 Wrecker")
+  expect player.press("xy").contains("Gear: 30 coins left") and player.app.hero.picks.size == 1
+  expect player.press("x").contains("Level 1 can't be removed.")
+}
+
+test "m visits each mark in turn" {
+  var player = Player(["Smuggler, Boat Hook", "", "Brawler"])
+  expect player.press("m").contains("Six feet of ash")
+  expect player.press("m").contains("dockside taverns")
+  expect player.press("\tm-").contains("! 1 marked")
+  expect player.press("m-m").contains("Nothing is marked.")
+}
+
+test "the hero is named in a dialog, where other keys are only letters" {
+  var player = Player(["Wrecker"])
+  expect player.press("n quill Måne \r").contains("quill Måne, level 1 Wrecker")
+  expect player.press("n\x15\r").contains("A nameless hero")
+}
+
+test "undo takes back each change, and returns to where it was made" {
+  var player = Player(["Wrecker"])
+  _ = player.press("l+xy{right}")
+  expect player.press("u").contains("Level 2: 8 ability points left")
+  expect player.press("uu").contains("Where do you come from?") and player.app.hero.level == 1
+  expect player.press("u").contains("There's nothing to undo.")
+}
+
+test "help opens and closes" {
+  var player = Player([""])
+  expect player.press("?").contains("Only the largest bonus")
+  expect not player.press("?").contains("Only the largest bonus")
+}
+
+const some_keys = [
+  down,
+  down,
+  down,
+  "\x1b[6~",
+  right,
+  left,
+  "+",
+  "+",
+  "-",
+  " ",
+  "\t",
+  "\r",
+  "l",
+  "x",
+  "y",
+  "m",
+  "n",
+  "u",
+  "?",
+]
+
+test "any keys, on a screen of any size, can be undone" (seed: u64, columns: u8, rows: u8) {
+  var player = Player(["Wrecker, Might, Boat Hook", "Brawler"]), rng = random.new(seed)
+  start = player.app.hero
+  player.session.resize((1 + Int(columns) / 2, 1 + Int(rows) / 8))
+  for _ in 0..40 { _ = player.press(some_keys[rng.below(some_keys.size)]) }
+
+  while player.app.notice != :info("There's nothing to undo.") { player.app.undo() }
+  expect player.app.hero == start
 }
