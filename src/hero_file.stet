@@ -1,0 +1,93 @@
+// Keeps a hero in a JSON file. Only the picks are saved, so they're judged afresh on every run.
+import io
+import json { Json }
+import ./hero { Hero }
+import ./page { page_of }
+import ./pick { Pick }
+import ./rulebook { Line, Rulebook }
+
+// `levels` has the names of the choices made at each level, once for each rank.
+data Saved { rulebook: Line, name: Line? = none, levels: List<List<Line>> }
+
+Saved is Json { is_saved = true }
+
+pub data Unusable { reason: Text }
+
+pub type HeroFile {
+  path: Path,
+  pub readonly hero: Hero,    // What was last read or saved.
+  expected: List<List<u8>>,   // What the file may hold, if nobody else has changed it.
+  is_in_doubt: Bool = false,  // The last save failed, though it may still have been written.
+}
+
+// Returns none if there's no such file.
+pub fn HeroFile.open(path: Path, book: Rulebook) -> HeroFile? {
+  contents = io.read(path) catch e {
+    if e.reason is :missing { return none }
+    fail Unusable { reason: "{e}" }
+  }
+
+  HeroFile { path, hero: decode(book, contents), expected: [contents] }
+}
+
+// The file isn't made until there's something to save.
+pub fn HeroFile.new(path: Path) -> HeroFile { HeroFile { path, hero: Hero.new(), expected: [] } }
+
+pub fn HeroFile.is_behind(self, hero: Hero) -> Bool { @hero != hero or @is_in_doubt }
+
+// Refuses to overwrite what another run, or the player's editor, has put in the file.
+pub fn HeroFile.save(edit self, book: Rulebook, hero: Hero) {
+  contents = encode(book, hero).into_bytes()
+  @expected.push_unique(contents)
+  @is_in_doubt = true
+  io.update(@path, wait: 1s, found => {
+    if found is some(bytes) and not @expected.any(known => known == bytes) {
+      fail Unusable { reason: "something else has changed the file" }
+    }
+
+    contents
+  }) catch io.Error(e) {
+    fail Unusable { reason: "{e}" }
+  }
+
+  (@hero, @expected, @is_in_doubt) = (hero, [contents], false)
+}
+
+fn encode(book: Rulebook, hero: Hero) -> Text {
+  var levels = List.filled(hero.level, List<Line>())
+  for pick in hero.picks { levels[pick.level - 1].push(pick.choice.name) }
+  json.pretty(json.encode(Saved { rulebook: book.title, name: hero.name, levels })) + "\n"
+}
+
+// A pick that isn't legal is kept, to be marked. One that no page could show is refused.
+fn decode(book: Rulebook, contents: [u8]) -> Hero {
+  saved = json.decode_saved<Saved>(contents) catch e { fail Unusable { reason: "{e}" } }
+  if saved.rulebook != book.title {
+    fail Unusable { reason: "it was made for {saved.rulebook}, so give that rulebook with --rules" }
+  }
+
+  if not 1 <= saved.levels.size <= book.levels.size {
+    fail Unusable { reason: "a hero has from 1 to {book.levels.size} levels" }
+  }
+
+  var hero = Hero.new()
+  hero.name = saved.name
+  for index, names in saved.levels {
+    if index > 0 { hero.add_level() }
+    for name in names {
+      choice = book.choice(name) else fail Unusable { reason: "the rulebook has no {name}" }
+      pick = Pick { level: hero.level, choice }
+      if page_of(pick) is none {
+        fail Unusable { reason: "{name} isn't offered at level {hero.level}" }
+      }
+
+      if choice.section is :background and hero.background() is not none {
+        fail Unusable { reason: "it has two backgrounds" }
+      }
+
+      hero.add_pick(pick)
+    }
+  }
+
+  hero
+}

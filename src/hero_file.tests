@@ -1,0 +1,51 @@
+import sim
+import system { FakeDisk }
+import ./helpers { hero_with }
+import ./rulebook_file
+
+with Fs, Disk, FileInfo, FileControl = FakeDisk.new()
+
+fn refusal(levels: Str, title: Str = "Lantern Coast") -> Text {
+  source = "\{\"rulebook\": \"{title}\", \"levels\": {levels}}"
+  _ = decode(rulebook_file.built_in(), source) catch e { return e.reason }
+  "accepted"
+}
+
+test "any hero reads back the same, with picks that aren't legal too" (
+  name: Line?,
+  picks: List<(u8, u8)>,
+) {
+  book = rulebook_file.built_in()
+  var hero = hero_with(book, ["", "", ""])
+  hero.name = name
+  for (level, index) in picks {
+    pick = Pick { level: 1 + Int(level) % 3, choice: book.choices[Int(index) % book.choices.size] }
+    if page_of(pick) is not none { hero.add_pick(pick) }
+  }
+
+  expect decode(book, encode(book, hero)) == hero
+}
+
+test "a hero that the pages couldn't show is refused" {
+  expect refusal(`[["Wrecker"], ["Brawler"]]`) == "accepted"
+  expect refusal(`[["Bard"]]`) == "the rulebook has no Bard"
+  expect refusal(`[["Brawler"]]`) == "Brawler isn't offered at level 1"
+  expect refusal(`[[], ["Wrecker"]]`) == "Wrecker isn't offered at level 2"
+  expect refusal(`[["Wrecker", "Smuggler"]]`) == "it has two backgrounds"
+  expect refusal(each("[]", "[[],[],[],[],[],[],[],[],[]]")) == "a hero has from 1 to 8 levels"
+  expect refusal("[[]]", "Dust") == "it was made for Dust, so give that rulebook with --rules"
+}
+
+test "whatever fails, the file holds a whole hero, and a later save works" {
+  book = rulebook_file.built_in()
+  heroes = ["Wrecker", "Smuggler", "Foundling"].map(background => hero_with(book, [background]))
+  var file = HeroFile.new("hero.json")
+  file.save(book, heroes[0])
+  simulate(() => file.save(book, heroes[1]) catch _ {})
+
+  found = (try HeroFile.open("hero.json", book)).hero
+  expect found == heroes[0] or found == heroes[1]
+  expect found == heroes[0] or file.is_behind(heroes[0])
+  file.save(book, heroes[2])
+  expect HeroFile.open("hero.json", book)?.hero == heroes[2]
+}
