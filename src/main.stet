@@ -1,46 +1,115 @@
-// hero
+// hero [FILE] [--rules RULEBOOK] [--print]
 //
-// Builds a hero for a tabletop game, a page at a time.
+// Builds a hero for a tabletop game, a page at a time, and prints the sheet at the end.
 import cli
 import io
 import screen_io { ScreenIo }
+import system
 import terminal
 import extra/term_ui as ui
 import ./app { App }
 import ./hero { Hero }
+import ./hero_file { HeroFile }
+import ./rulebook { Rulebook }
 import ./rulebook_file
 import ./sheet { sheet }
+import ./styles
 import ./view
 
-// Builds a hero for a tabletop game.
-data Options is cli.Cli {}
+// Builds a hero for a tabletop game, and prints the character sheet.
+data Options {
+  file: cli.File?,   // keep the hero in FILE, and carry on from it if it's there
+  rules: cli.File?,  // use this rulebook in place of Lantern Coast
+  print: Bool,       // only print the sheet of the hero in FILE
+} where not print or file is not none, "--print needs a FILE"
+
+Options is cli.Cli { file as "FILE", rules as "--rules RULEBOOK" }
 
 // How long the program has to finish after a signal such as SIGTERM.
 const time_to_stop = 5s
+const save_interval = 250ms
+
+type Failure { message: Text }
+type State { app: App, file: HeroFile?, save_problem: Text? = none }
+
+fn read_rulebook(path: Path?) -> Rulebook {
+  named = path else return rulebook_file.built_in()
+  source = io.read(named) catch e { fail Failure { message: "can't read the rulebook: {e}" } }
+  rulebook_file.parse(source) catch e {
+    fail Failure { message: "the rulebook isn't valid: {e.reason}" }
+  }
+}
+
+fn open_hero(path: Path, book: Rulebook) -> HeroFile? {
+  HeroFile.open(path, book) catch e { fail Failure { message: "can't open the hero: {e.reason}" } }
+}
+
+fn State.has_unsaved_changes(self) -> Bool { @file is some(file) and file.is_behind(@app.hero) }
+
+fn State.save(edit self) {
+  edit file = @file else return
+  @save_problem = none
+  file.save(@app.book, @app.hero) catch e { @save_problem = e.reason }
+}
+
+// A save that fails is tried again, and its reason stays on the screen until one works.
+fn show(edit state: State) {
+  view.show(edit state.app)
+  if state.has_unsaved_changes() and ui.every("save", save_interval) { state.save() }
+  if state.save_problem is some(reason) { ui.label(" Not saved: {reason}", style: styles.bad) }
+}
 
 // Takes over the terminal, runs the view until it ends, and then puts the terminal back.
-fn run_on_screen(edit app: App) -> ui.Ending {
+fn run_on_screen(edit state: State) -> ui.Ending {
   (ending, received) = terminal.full_screen(time_to_stop, screen => with ScreenIo = screen.io() {
-    ui.run(edit app, (edit draft, edit provider) => with ui.View = edit provider {
-      view.show(edit draft)
+    ui.run(edit state, (edit draft, edit provider) => with ui.View = edit provider {
+      show(edit draft)
     })
-  })
+  }) catch e {
+    fail Failure { message: "can't use the terminal: {e}" }
+  }
 
   // If a signal stopped the program, it exits by that signal once main has returned.
   if received is some(signal) { Signals.exit_with_signal(signal) }
   ending
 }
 
-fn main() -> u8 {
-  _ = cli.read<Options>("hero") catch e { return cli.report(e) }
-  var app = App.new(rulebook_file.built_in(), Hero.new())
-  ending = run_on_screen(edit app) catch e {
-    return io.report(1, "hero: can't use the terminal: {e}")
+fn run_wizard(book: Rulebook, path: Path?) -> u8 {
+  var file: HeroFile? = none
+  if path is some(named) { file = open_hero(named, book) else HeroFile.new(named) }
+  var state = State { app: App.new(book, file?.hero else Hero.new()), file }
+  ending = run_on_screen(edit state)
+
+  if state.has_unsaved_changes() { state.save() }
+  if ending is :quit or state.save_problem is not none {
+    Console.print(sheet(book, state.app.hero))
   }
 
-  if ending is :quit { Console.print(sheet(app.book, app.hero)) }
+  if state.save_problem is some(reason) {
+    fail Failure { message: "can't save the hero, whose choices are on the sheet above: {reason}" }
+  }
+
   match ending {
     :quit => 0
     :interrupted => 130  // as a shell reports Ctrl-C
+  }
+}
+
+fn run(options: Options) -> u8 {
+  book = read_rulebook(options.rules?.path())
+  if options.print and options.file is some(file) {
+    saved = open_hero(file.path(), book)
+      else fail Failure { message: "there's no hero in that file yet" }
+    Console.print(sheet(book, saved.hero))
+    return 0
+  }
+
+  run_wizard(book, options.file?.path())
+}
+
+fn main() -> u8 {
+  options = cli.read<Options>("hero") catch e { return cli.report(e) }
+  run(options) catch failure {
+    io.report(1, "hero: {system.unquoted_line(failure.message)}")
   }
 }

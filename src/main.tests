@@ -1,38 +1,135 @@
-// These tests run the real main on a fake terminal. Time is simulated, so waiting takes no time.
-import sockets { FakeSignals }
-import system { FakeEnv, FakeLog, FakeStdin, FakeStdout }
-import unix { FakeTerminal }
-
-with Env = FakeEnv.new(),
-  Log = FakeLog.new(),
-  Signals = FakeSignals.new(),
-  Stdin = FakeStdin { input: [], stays_open: true },
-  Stdout, Console = FakeStdout.new(),
-  Terminal = FakeTerminal.new()
-
-test "q puts the terminal back, and prints the sheet" {
-  // If the q were lost, the program would rightly keep running.
-  run_as_written()
-  Stdin.after(1s, " ")
-  Stdin.after(2s, "q")
-  expect main() == 0 and Terminal.mode is :normal
-  expect Stdout.out.contains("A nameless hero, level 1 Wrecker\nLantern Coast\n")
+// These tests run the real main on a simulated machine, where waiting takes no time.
+import extra/tui
+import server/scenarios {
+  HostProcess, becomes_true, read_file, run_command, set_disk_fault, start_command, write_file,
 }
 
-test "Ctrl-C isn't a success" {
-  run_as_written()
-  Stdin.after(1s, "\x03")
-  expect main() == 130
+const right = "\x1b[C"
+const down = "\x1b[B"
+
+fn screen(run: HostProcess) -> Text {
+  var pane = tui.Pane.new(80, 24, 0)
+  _ = pane.push(run.terminal_output().bytes)
+  pane.frame(0).text()
 }
 
-test "the terminal is put back after SIGTERM" {
-  run_as_written()  // If the signal were lost, the program would rightly keep running.
-  Signals.after(1s, :term)
-  _ = main()
-  expect Terminal.mode is :normal and Signals.exit_signal == :term
+// Types the keys, and waits for the screen to show the text.
+fn press(run: HostProcess, keys: Str, expected: Str) {
+  run.type_text(keys)
+  expect becomes_true(2s, () => screen(run).contains(expected))
 }
 
-test "it says so if there's no terminal" {
-  Terminal.attached = false
-  expect main() == 1 and Log.lines.any(line => line.contains("can't use the terminal"))
+fn started(arguments: Str) -> HostProcess {
+  run = start_command(arguments, has_terminal: true)
+  press(run, "", "Where do you come from?")
+  run
+}
+
+fn printed_title() -> Text {
+  run_command("wren.json --print").stdout.lines().get(1) else "nothing"
+}
+
+test "q puts the terminal back, and prints the sheet" with scenarios {
+  scenarios.run(main, autostart: false, () => {
+    run = started("")
+    run.type_text(" q")
+    expect run.wait_for_exit(2s) == 0
+    after_screen = run.terminal_output().cut_text("\x1b[?1049l").1 else "still full-screen"
+    expect after_screen.contains("A nameless hero, level 1 Wrecker")
+  })
+}
+
+test "a hero is saved as it changes, and carries on after a kill" with scenarios {
+  scenarios.run(main, autostart: false, () => {
+    first = started("wren.json")
+    press(first, " nWren\rl", "Wren, level 2 Wrecker")
+    scenarios.wait(1s)
+    first.signal(:kill)
+    expect printed_title() == "Wren, level 2 Wrecker"
+    press(started("wren.json"), "l", "Wren, level 3 Wrecker")
+  })
+}
+
+test "Ctrl-C isn't a success, but the last change is saved" with scenarios {
+  scenarios.run(main, autostart: false, () => {
+    run = started("wren.json")
+    run.type_text(" \x03")
+    expect run.wait_for_exit(2s) == 130
+    expect printed_title() == "A nameless hero, level 1 Wrecker"
+  })
+}
+
+test "after SIGTERM, the terminal is put back and the last change is saved" with scenarios {
+  scenarios.run(main, autostart: false, () => {
+    run = started("wren.json")
+    press(run, " ", "[x] Wrecker")
+    run.signal(:term)
+    expect run.wait_for_exit(2s) == 143 and run.terminal_output().contains("\x1b[?1049l")
+    expect printed_title() == "A nameless hero, level 1 Wrecker"
+  })
+}
+
+test "of two runs that change one file at once, one is saved and the other is told" with scenarios {
+  scenarios.run(main, autostart: false, () => {
+    (first, second) = (started("wren.json"), started("wren.json"))
+    first.type_text(" q")
+    second.type_text("{down} q")
+    codes = (first.wait_for_exit(5s), second.wait_for_exit(5s))
+    (background, loser) = if codes.0 == 0 { ("Wrecker", second) } else { ("Smuggler", first) }
+    expect codes == (0, 1) or codes == (1, 0)
+    expect printed_title() == "A nameless hero, level 1 {background}"
+    expect (loser.terminal_output() + loser.stderr()).contains(
+      "something else has changed the file"
+    )
+  })
+}
+
+test "a save that fails is shown, and tried again" with scenarios {
+  scenarios.run(main, autostart: false, () => {
+    run = started("wren.json")
+    set_disk_fault(:full)
+    press(run, " {right}", "Not saved")
+    set_disk_fault(:ok)
+    expect becomes_true(2s, () => not screen(run).contains("Not saved"))
+    expect printed_title() == "A nameless hero, level 1 Wrecker"
+  })
+}
+
+test "a file that isn't a hero is left alone" with scenarios {
+  scenarios.run(main, autostart: false, () => {
+    write_file("wren.json", "shopping list")
+    result = run_command("wren.json")
+    expect result.exit_code == 1 and result.stderr.contains("can't open the hero")
+    expect read_file("wren.json") == "shopping list"
+  })
+}
+
+test "another rulebook can be given" with scenarios {
+  scenarios.run(main, autostart: false, () => {
+    write_file(
+      "dust.json",
+      """
+        \{"title": "Dust", "bonus_kinds": [], "ability_prices": [1], "skill_prices": [],
+         "levels": [\{"grants": \{"ability": 1}, "max_rank": 1}],
+         "abilities": [\{"name": "Grit", "about": "Going on."}],
+         "derived": [], "skills": [], "backgrounds": [], "talents": [], "gear": []}
+        """,
+    )
+    run = start_command("--rules dust.json", has_terminal: true)
+    press(run, "", "Dust")
+    press(run, "+{right}++", "Grit has no more ranks.")
+
+    write_file("dust.json", "\{}")
+    result = run_command("--rules dust.json")
+    expect result.exit_code == 1 and result.stderr.contains("the rulebook isn't valid")
+  })
+}
+
+test "it says so if there's no terminal, or nothing to print" with scenarios {
+  scenarios.run(main, autostart: false, () => {
+    result = run_command("")
+    expect result.exit_code == 1 and result.stderr.contains("can't use the terminal")
+    expect run_command("wren.json --print").exit_code == 1
+    expect run_command("--print").exit_code == 2
+  })
 }
