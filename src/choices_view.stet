@@ -5,7 +5,7 @@ import extra/tui { Run, Style }
 import ./app { App }
 import ./pick { Pick, Problem, Verdict }
 import ./review { is_met, offer, standing_at, standing_before }
-import ./rulebook { Rulebook }
+import ./rulebook { Choice, Rulebook }
 import ./styles
 import ./wording
 
@@ -61,11 +61,7 @@ fn row(book: Rulebook, verdicts: [Verdict], pick: Pick) -> List<Run> {
   }
 
   (status, style) = status_of(book, verdicts, pick)
-  name: Text = if choice.section.has_ranks {
-    "{choice.name} {"●".repeat(min(rank, 9))}"
-  } else {
-    choice.name
-  }
+  name: Text = if choice.section.has_ranks { "{choice.name} {pips(rank)}" } else { choice.name }
 
   [
     Run { text: "{box.pad_start(3)} {unicode.pad_end(name, 16)} ", style },
@@ -76,7 +72,7 @@ fn row(book: Rulebook, verdicts: [Verdict], pick: Pick) -> List<Run> {
 // A few words on the pick's price or on what stands in its way, and the style of its row.
 fn status_of(book: Rulebook, verdicts: [Verdict], pick: Pick) -> (Text, Style) {
   choice = pick.choice
-  if mark_on(verdicts, pick) is some(problem) { return ("! {brief(problem)}", styles.bad) }
+  if mark_on(verdicts, pick) is some(problem) { return ("! {brief(problem, choice)}", styles.bad) }
   is_taken = verdicts.any(verdict => verdict.pick == pick)
   if choice.section is :background or (is_taken and not choice.section.has_ranks) {
     gifts = wording.effects(choice, shows_kinds: false).join(", ")
@@ -86,13 +82,17 @@ fn status_of(book: Rulebook, verdicts: [Verdict], pick: Pick) -> (Text, Style) {
   match offer(book, verdicts, pick) {
     :paid(price) =>
       (choice.section.currency.quantity(price), if is_taken { styles.good } else { styles.plain })
-    :marked(problem) => (brief(problem), if is_taken { styles.good } else { styles.muted })
+    :marked(problem) => (brief(problem, choice), if is_taken { styles.good } else { styles.muted })
   }
 }
 
-fn brief(problem: Problem) -> Text {
+fn pips(rank: Size) -> Text {
+  if rank <= 5 { "●".repeat(rank) } else { "●×{rank}" }
+}
+
+fn brief(problem: Problem, choice: Choice) -> Text {
   match problem {
-    :no_more_ranks => "already yours"
+    :no_more_ranks => if choice.section.has_ranks { "top rank" } else { "already yours" }
     :above_max_rank(most) => "rank limit {most}"
     :unmet(need) => "needs {wording.need(need)}"
     :cannot_afford(_, price, left) => "costs {price}, have {left}"

@@ -23,7 +23,7 @@ pub fn sheet(book: Rulebook, hero: Hero) -> Text {
   page.paragraph("", "{wording.name(hero)}, {wording.career(hero)}")
   page.paragraph("", book.title)
   page.lines.push("=".repeat(page_width))
-  page.warnings(hero, verdicts)
+  page.warnings(book, hero, verdicts)
   for group in StatGroup.all { page.stats(standing, group) }
   for section in [Section.talent, Section.gear] { page.features(counted, section) }
   page.points(standing)
@@ -57,10 +57,12 @@ fn Sheet.paragraph(edit self, start: Str, text: Str) {
 fn labeled(label: Str) -> Text { "  {unicode.pad_end(label, label_width)} " }
 
 // These come first, so that nobody at the table misses them.
-fn Sheet.warnings(edit self, hero: Hero, verdicts: [Verdict]) {
-  if hero.background() is not none and verdicts.all(verdict => verdict.counts()) { return }
+fn Sheet.warnings(edit self, book: Rulebook, hero: Hero, verdicts: [Verdict]) {
+  lacks_background =
+    hero.background() is none and book.choices.any(choice => choice.section is :background)
+  if not lacks_background and verdicts.all(verdict => verdict.counts()) { return }
   @heading("Not ready to play")
-  if hero.background() is none { @paragraph("  ! ", "No background has been chosen.") }
+  if lacks_background { @paragraph("  ! ", "No background has been chosen.") }
   for Verdict { pick, outcome } in verdicts {
     if outcome is :marked(problem) {
       reason = wording.problem(problem, pick.choice)

@@ -71,3 +71,9 @@ test "a marked choice is listed as a warning, and nowhere else" {
 test "a hero without a background isn't ready" {
   expect sheet_of([""]).contains("NOT READY TO PLAY\n  ! No background has been chosen.\n")
 }
+
+test "a rulebook without backgrounds doesn't ask for one" {
+  var book = rulebook_file.built_in()
+  book.choices.retain(choice => choice.section is not :background)
+  expect not sheet(book, Hero.new()).contains("NOT READY")
+}

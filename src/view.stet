@@ -13,9 +13,6 @@ import ./sheet { sheet }
 import ./styles
 import ./wording
 
-const key_hints = "←→ page  + take  - drop  Tab numbers  l level up  n name  ? help  q quit"
-const number_hints = "←→ page  ↑↓ move  Enter show its parts  Tab choices  ? help  q quit"
-
 // This runs several times for each key, so the state only changes inside a handler.
 pub fn show(edit app: App) {
   ui.intercept_keys(_ => {
@@ -111,9 +108,20 @@ fn sheet_page(app: App) {
 
 fn status_line(app: App) {
   ui.column(padding: (1, 0), () => match app.notice {
-    :quiet =>
-      ui.label(if ui.has_focus("numbers") { number_hints } else { key_hints }, style: styles.muted)
+    :quiet => ui.label(key_hints(app), style: styles.muted)
     :info(text) => ui.label(text, style: styles.good)
     :warning(text) => ui.label(text, style: styles.bad)
   })
+}
+
+fn key_hints(app: App) -> Text {
+  if app.page is :sheet {
+    return "←→ page  ↑↓ scroll  l level up  n name  ? help  q quit"
+  }
+
+  if ui.has_focus("numbers") {
+    return "←→ page  Enter show its parts  Tab choices  ? help  q quit"
+  }
+
+  "←→ page  + take  - drop  Tab numbers  l level up  n name  ? help  q quit"
 }

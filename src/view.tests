@@ -138,3 +138,9 @@ test "any keys, on a screen of any size, can be undone" (seed: u64, columns: u8,
   while player.app.notice != :info("There's nothing to undo.") { player.app.undo() }
   expect player.app.hero == start
 }
+
+test "the hints suit what has the focus" {
+  var player = Player([""])
+  expect player.press("\t").contains("Enter show its parts")
+  expect player.press(right.repeat(4)).contains("↑↓ scroll")
+}
