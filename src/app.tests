@@ -1,5 +1,7 @@
+import random
 import ./helpers { hero_with }
 import ./rulebook_file
+import ./sheet { sheet }
 
 fn app_with(levels: [Str]) -> App {
   book = rulebook_file.built_in()
@@ -51,4 +53,23 @@ test "a marked pick can be dropped, but only on its own page" {
   app.select(:later_level(2), "Brawler")
   app.toggle_selected()
   expect app.hero.picks.is_empty()
+}
+
+test "whatever is taken or dropped, a new pick counts and the sheet warns of every mark" (
+  seed: u64,
+) {
+  var app = app_with(["Wrecker, Might, Might", "Brawler", "Armor Drill", "Might, Breaker"])
+  var rng = random.new(seed)
+  for _ in 0..40 {
+    page = try rng.choice(pages(app.hero.level)[1..7])
+    pick = try rng.choice(page.rows(app.book))
+    app.select(page, pick.choice.name)
+    before = app.hero
+    if rng.below(3) == 0 { app.drop_selected() } else { app.take_selected() }
+    if app.hero.picks.size > before.picks.size { expect not marked(app.verdicts()).has(pick) }
+    expect app.hero.picks.filter(other => other != pick)
+      == before.picks.filter(other => other != pick)
+  }
+
+  expect sheet(app.book, app.hero).count("\n  ! Level") == marked(app.verdicts()).size
 }

@@ -25,11 +25,15 @@ fn main() {
     input_permit: exec.any_input(),
   }
 
-  // To pass arguments, write "{program} ARG" in place of `program`.
-  :started(child) = exec.start(program, options) else panic("it didn't start")
+  :started(child) = exec.start("{program} wren.json", options) else panic("it didn't start")
   terminal = Exec.stream(child, :input) else panic("it has no terminal")
   var screen = tui.Pane.new(80, 24, 0)
-  wait_for(terminal, edit screen, "Wrecker")
+  wait_for(terminal, edit screen, "Where do you come from?")
+  terminal.add(" \x1b[C+l".bytes)
+  wait_for(terminal, edit screen, "level 2 Wrecker")
+  terminal.add("\t\r".bytes)
+  wait_for(terminal, edit screen, "1 spent + 8 left = 9 earned")
+  terminal.add("\r".bytes)
   terminal.add("q".bytes)
 
   // Read to the end, since it can't end while the terminal's buffer is full.
