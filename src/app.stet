@@ -18,6 +18,7 @@ data Snapshot { hero: Hero, page: Page, row: Size }
 pub type App {
   pub readonly book: Frozen<Rulebook>,
   pub readonly hero: Hero,
+  pub readonly verdicts: List<Verdict>,
   pub readonly page: Page = :first_level(:background),
   pub row: Size = 0,
   pub number_row: Size = 0,
@@ -26,11 +27,14 @@ pub type App {
   pub notice: Notice = :quiet,
   history: List<Frozen<Snapshot>> = [],  // The App is copied for each key, so these are shared.
 }
+  // The verdicts are never stale.
+  claim @verdicts == review(@book, @hero)
 
-pub fn App.new(take book: Rulebook, take hero: Hero) -> App { App { book: Frozen.of(book), hero } }
+pub fn App.new(take book: Rulebook, take hero: Hero) -> App {
+  App { verdicts: review(book, hero), book: Frozen.of(book), hero }
+}
 
-// These are worked out afresh each time, so they're never stale.
-pub fn App.verdicts(self) -> List<Verdict> { review(@book, @hero) }
+fn App.set_hero(edit self, take hero: Hero) { (@verdicts, @hero) = (review(@book, hero), hero) }
 
 pub fn App.selected(self) -> Pick? { @page.rows(@book).get(@row) }
 
@@ -43,7 +47,7 @@ pub fn App.turn_page(edit self, step: Int) {
 // Takes the selected choice, or its next rank.
 pub fn App.take_selected(edit self) {
   pick = @selected() else return
-  if offer(@book, @verdicts(), pick) is :marked(problem) {
+  if offer(@book, @verdicts, pick) is :marked(problem) {
     @notice = :warning("{pick.choice.name} {wording.problem(problem, pick.choice)}.")
     return
   }
@@ -103,7 +107,7 @@ pub fn App.remove_level(edit self) {
 
 // Selects the next marked pick, going round to the first after the last.
 pub fn App.go_to_next_mark(edit self) {
-  marks = marked(@verdicts())
+  marks = marked(@verdicts)
   first = marks.first() else {
     @notice = :info("Nothing is marked.")
     return
@@ -139,16 +143,19 @@ pub fn App.undo(edit self) {
     return
   }
 
-  (@hero, @page, @row) = (last.hero, last.page, last.row)
+  @set_hero(last.hero)
+  (@page, @row) = (last.page, last.row)
   @notice = :info("Undone.")
 }
 
 // Makes a change to the hero, and says what it did to the other picks.
 fn App.change(edit self, apply: fn(edit Hero)) {
-  before = marked(@verdicts())
+  before = marked(@verdicts)
   @history.push(Frozen.of(Snapshot { hero: @hero, page: @page, row: @row }))
-  apply(edit @hero)
-  after = marked(@verdicts())
+  var changed = @hero
+  apply(edit changed)
+  @set_hero(changed)
+  after = marked(@verdicts)
 
   lost = difference(after, before)
   regained = difference(before, after).filter(pick => @hero.picks.has(pick) and not after.has(pick))

@@ -33,7 +33,7 @@ test "a choice that isn't legal is refused, with the reason" {
 
 test "changing the background marks later picks, and changing it back restores them" {
   var app = app_with(["Wrecker, Might, Boat Hook", "Brawler"])
-  start = app.verdicts()
+  start = app.verdicts
   app.select(:first_level(:background), "Smuggler")
   app.toggle_selected()
   expect app.notice == :warning("Now marked: Boat Hook (level 1), Brawler (level 2).")
@@ -41,7 +41,7 @@ test "changing the background marks later picks, and changing it back restores t
   app.select(:first_level(:background), "Wrecker")
   app.toggle_selected()
   expect app.notice == :info("Legal again: Boat Hook (level 1), Brawler (level 2).")
-  expect app.verdicts() == start
+  expect app.verdicts == start
 }
 
 test "a marked pick can be dropped, but only on its own page" {
@@ -66,10 +66,10 @@ test "whatever is taken or dropped, a new pick counts and the sheet warns of eve
     app.select(page, pick.choice.name)
     before = app.hero
     if rng.below(3) == 0 { app.drop_selected() } else { app.take_selected() }
-    if app.hero.picks.size > before.picks.size { expect not marked(app.verdicts()).has(pick) }
+    if app.hero.picks.size > before.picks.size { expect not marked(app.verdicts).has(pick) }
     expect app.hero.picks.filter(other => other != pick)
       == before.picks.filter(other => other != pick)
   }
 
-  expect sheet(app.book, app.hero).count("\n  ! Level") == marked(app.verdicts()).size
+  expect sheet(app.book, app.hero).count("\n  ! Level") == marked(app.verdicts).size
 }

@@ -20,7 +20,7 @@ pub fn show(edit app: App) {
     false
   })
 
-  verdicts = app.verdicts()
+  verdicts = copy app.verdicts
   header(app, verdicts)
   page_tabs(app, verdicts)
   if app.page.level() is some(level) {
