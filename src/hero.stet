@@ -16,6 +16,8 @@ pub type Hero {
     }
   }
 
+spec fn times(picks: [Pick], pick: Pick) -> Int { picks.count(other => other == pick) }
+
 pub fn Hero.new() -> Hero { Hero {} }
 
 pub fn Hero.background(self) -> read Pick? {
@@ -28,7 +30,7 @@ pub fn Hero.add_pick(edit self, pick: Pick) {
 
   // No other pick is lost, except that a background replaces the one before it.
   claim every other in old @picks {
-    @picks.has(other)
+    times(@picks, other) >= times(old @picks, other)
       or (other.choice.section is :background and pick.choice.section is :background)
   }
 
@@ -41,7 +43,10 @@ pub fn Hero.add_pick(edit self, pick: Pick) {
 
 // Gives back one rank, if the hero took any at that level.
 pub fn Hero.drop_pick(edit self, pick: Pick) {
-  claim every other in old @picks { @picks.has(other) or other == pick }
+  claim every other in old @picks {
+    times(@picks, other) == times(old @picks, other) or other == pick
+  }
+
   claim @picks.size == old @picks.size - if (old @picks).has(pick) { 1 } else { 0 }
 
   if @picks.find_last_where(other => other == pick) is some(index) { _ = @picks.remove(index) }
