@@ -19,3 +19,25 @@
    marked, and count again when I do.
 6. A sheet never passes off a marked choice as one that counts.
 7. My saved hero is never damaged, or replaced by something that I didn't choose.
+
+## Other rules that a player would notice
+- Each kind of points has its own purse, and what isn't spent carries over to the next level.
+- Talents begin at level 2. Later levels offer everything but backgrounds.
+- A choice that isn't legal can't be taken. Nor can one that needs points already spent at its own
+  level. It can use points that a later level spent, and that level's choices are then marked.
+- When points run short, the choices that come last in the order are the ones that are marked.
+- A rank's price depends on how many ranks count before it, so an early rank raises later prices.
+- Gear is bought once and always in use. There are no slots and no selling.
+- Of two equal bonuses of one kind, the earlier counts. There are no penalties.
+- The numbers beside a page are those at the end of that page's level. A need looks only at what
+  comes before its choice, so it can be unmet although the number beside it is high enough.
+- A sheet is printed even if choices are marked or there's no background, under "Not ready to play".
+- Undo goes back as far as the start of the run.
+- A hero with a file is saved within a quarter of a second of each change, and on the way out.
+  Ctrl-C saves too, but prints no sheet and exits with 130.
+- If something else has changed the file, it isn't overwritten. The screen says that the hero isn't
+  saved, and at the end the sheet is printed and the exit code is 1, as for any save that fails.
+- A hero's file is refused, and left alone, if it's for a rulebook with another title, or names a
+  choice or a level that the pages don't offer.
+- A rulebook is refused if it has an unknown field, a name that's used twice or refers to nothing,
+  or an amount outside 0 to 1,000,000.
