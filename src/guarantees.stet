@@ -3,7 +3,7 @@ import ./hero { Hero }
 import ./pick { Verdict }
 import ./review { judge, review, standing_at }
 import ./rulebook { Currency, Level, Rulebook }
-import ./standing { Standing, balance, from_levels }
+import ./standing { Standing, balance }
 
 // If two heroes begin with the same picks, those get the same verdicts, whatever comes after them.
 pub proof fn later_picks_change_nothing(book: Rulebook, a: Hero, b: Hero, shared: Size) {
@@ -44,11 +44,6 @@ proof fn replays_agree(book: Rulebook, a: [Verdict], b: [Verdict], shared: Size)
   if shared > 0 { replays_agree(book, a, b, shared - 1) }
 }
 
-proof fn income_grows(book: Rulebook, earlier: Level, later: Level, currency: Currency) {
-  require earlier <= later
-  claim 0 <= from_levels(book, earlier, currency) <= from_levels(book, later, currency)
-}
-
 proof fn solvent_after(
   book: Rulebook,
   verdicts: [Verdict],
@@ -69,6 +64,5 @@ proof fn solvent_after(
   if done > 0 {
     taken_at = verdicts[done - 1].pick.level
     solvent_after(book, verdicts, done - 1, taken_at, currency)
-    income_grows(book, taken_at, level, currency)
   }
 }

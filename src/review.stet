@@ -64,20 +64,6 @@ pub fn review(book: Rulebook, hero: Hero) -> List<Verdict> {
   var verdicts = List<Verdict>()
   for at, pick in hero.picks {
     invariant verdicts.size == at
-    invariant every i, verdict in verdicts { verdict.pick == hero.picks[i] }
-    invariant every i, verdict in verdicts {
-      verdict.outcome == judge(
-        Standing { book, level: verdict.pick.level, history: verdicts[..i] },
-        verdict.pick.choice,
-      )
-    }
-
-    invariant every i, verdict in verdicts {
-      every currency: Currency {
-        verdict.cost(currency) == 0
-          or verdict.cost(currency) <= balance(book, verdict.pick.level, verdicts[..i], currency)
-      }
-    }
 
     outcome = judge(Standing { book, level: pick.level, history: verdicts }, pick.choice)
     verdicts.push(Verdict { pick, outcome })

@@ -54,7 +54,7 @@ pub fn Standing.spent(self, currency: Currency) -> Int {
   @history.sum(verdict => Int(verdict.cost(currency)))
 }
 
-pub spec fn from_levels(book: Rulebook, level: Int, currency: Currency) -> Int {
+spec fn from_levels(book: Rulebook, level: Int, currency: Currency) -> Int {
   book.levels[..level.clamp(0, book.levels.size)].sum(rule => Int(rule.grants.of(currency)))
 }
 
