@@ -38,15 +38,16 @@ pub fn HeroFile.is_behind(self, hero: Hero) -> Bool { @hero != hero or @is_in_do
 // Refuses to overwrite what another run, or the player's editor, has put in the file.
 pub fn HeroFile.save(edit self, book: Rulebook, hero: Hero) {
   contents = encode(book, hero).into_bytes()
-  @expected.push_unique(contents)
   @is_in_doubt = true
   io.update(@path, wait: 1s, found => {
-    if found is some(bytes) and not @expected.any(known => known == bytes) {
+    if found is some(bytes) and contents != bytes and not @expected.any(known => known == bytes) {
       fail Unusable { reason: "something else has changed the file" }
     }
 
     contents
   }) catch io.Error(e) {
+    // This save may have been written. One that was refused wasn't, so it's never expected.
+    @expected.push_unique(contents)
     fail Unusable { reason: "{e}" }
   }
 

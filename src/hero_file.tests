@@ -49,3 +49,19 @@ test "whatever fails, the file holds a whole hero, and a later save works" {
   file.save(book, heroes[2])
   expect HeroFile.open("hero.json", book)?.hero == heroes[2]
 }
+
+test "a save that was refused doesn't let a later one overwrite another run's hero" {
+  book = rulebook_file.built_in()
+  heroes = ["Wrecker", "Smuggler", "Foundling"].map(background => hero_with(book, [background]))
+  var mine = HeroFile.new("hero.json"), theirs = HeroFile.new("hero.json")
+  theirs.save(book, heroes[0])
+  expect mine.save(book, heroes[1]) fails Unusable { .. }
+
+  theirs.save(book, heroes[1])
+  expect mine.save(book, heroes[2]) fails Unusable { .. }
+  expect HeroFile.open("hero.json", book)?.hero == heroes[1]
+
+  // Saving just what the file holds loses nothing.
+  mine.save(book, heroes[1])
+  expect not mine.is_behind(heroes[1])
+}
