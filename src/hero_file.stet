@@ -33,10 +33,23 @@ pub fn HeroFile.open(path: Path, book: Rulebook) -> HeroFile? {
 // The file isn't made until there's something to save.
 pub fn HeroFile.new(path: Path) -> HeroFile { HeroFile { path, hero: Hero.new(), expected: [] } }
 
-pub fn HeroFile.is_behind(self, hero: Hero) -> Bool { @hero != hero or @is_in_doubt }
+pub fn HeroFile.is_behind(self, hero: Hero) -> Bool {
+  claim if hero != @hero { result }
+
+  @hero != hero or @is_in_doubt
+}
 
 // Refuses to overwrite what another run, or the player's editor, has put in the file.
 pub fn HeroFile.save(edit self, book: Rulebook, hero: Hero) {
+  // A hero is only taken to be saved once the file has been updated.
+  claim if succeeds {
+    io.update returned _ and @hero == hero and not @is_behind(hero)
+  }
+
+  claim if fails {
+    every any_hero: Hero { @is_behind(any_hero) }
+  }
+
   contents = encode(book, hero).into_bytes()
   @is_in_doubt = true
   io.update(@path, wait: 1s, found => {

@@ -16,6 +16,9 @@ import ./sheet { sheet }
 import ./styles
 import ./view
 
+// Nothing writes a file without going through the checks in `save`.
+claim never uses files except [files.read, HeroFile.save]
+
 // Builds a hero for a tabletop game, and prints the character sheet.
 data Options {
   file: cli.File?,   // keep the hero in FILE, and carry on from it if it's there

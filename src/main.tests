@@ -50,6 +50,71 @@ test "a hero is saved as it changes, and carries on after a kill" with scenarios
   })
 }
 
+const wren = `{"rulebook": "Lantern Coast", "name": "Wren", "levels": [["Wrecker"], []]}`
+
+// Each of these changes one thing about Wren: the keys, and the sheet's title afterward.
+const single_changes: List<(Text, Text)> = [
+  ("n\x15Kit\r", "Kit, level 2 Wrecker"),
+  ("n\x15\r", "A nameless hero, level 2 Wrecker"),
+  ("l", "Wren, level 3 Wrecker"),
+  ("xy", "Wren, level 1 Wrecker"),
+  ("{down} ", "Wren, level 2 Smuggler"),
+  ("-", "Wren, level 2"),
+]
+
+test "any one change is saved within a quarter of a second, and so is its undo" with scenarios {
+  (keys, title) = single_changes[each(0..single_changes.size)]
+  scenarios.run(main, autostart: false, () => {
+    write_file("wren.json", wren)
+    run = started("wren.json")
+    run.type_text(keys)
+    scenarios.wait(300ms)  // This allows for the time that the disk takes.
+    expect printed_title() == title
+
+    run.type_text("u")
+    scenarios.wait(300ms)
+    expect printed_title() == "Wren, level 2 Wrecker"
+  })
+}
+
+test "any one change is saved on the way out" with scenarios {
+  (keys, title) = single_changes[each(0..single_changes.size)]
+  scenarios.run(main, autostart: false, () => {
+    write_file("wren.json", wren)
+    run = started("wren.json")
+    run.type_text("{keys}q")
+    expect run.wait_for_exit(2s) == 0 and printed_title() == title
+  })
+}
+
+test "a hero that's only looked at isn't written again" with scenarios {
+  scenarios.run(main, autostart: false, () => {
+    write_file("wren.json", wren)
+    run = started("wren.json")
+    press(run, "{right}\t\r\r{right}", "Skills: 6 skill points left")
+    scenarios.wait(1s)
+    run.type_text("q")
+    expect run.wait_for_exit(2s) == 0 and read_file("wren.json") == wren
+  })
+}
+
+test "after a kill, a power cut or a disk error, the file has the old hero or the new"
+    with scenarios {
+  scenarios.run(main, autostart: false, () => {
+    write_file("wren.json", wren)
+    var exit_code: Int? = none
+    simulate(() => {
+      run = start_command("wren.json", has_terminal: true)
+      _ = becomes_true(2s, () => screen(run).contains("Where do you come from?"))
+      run.type_text("lq")
+      exit_code = run.wait_for_exit(60s)
+    })
+
+    title = printed_title()
+    expect title == "Wren, level 3 Wrecker" or (title == "Wren, level 2 Wrecker" and exit_code != 0)
+  })
+}
+
 test "Ctrl-C isn't a success, but the last change is saved" with scenarios {
   scenarios.run(main, autostart: false, () => {
     run = started("wren.json")
@@ -101,6 +166,28 @@ test "a file that isn't a hero is left alone" with scenarios {
     result = run_command("wren.json")
     expect result.exit_code == 1 and result.stderr.contains("can't open the hero")
     expect read_file("wren.json") == "shopping list"
+  })
+}
+
+test "a file that's edited during a run is left alone, and the sheet is printed" with scenarios {
+  scenarios.run(main, autostart: false, () => {
+    write_file("wren.json", wren)
+    run = started("wren.json")
+    edited = wren.replace("Wren", "Kit")
+    write_file("wren.json", edited)
+    press(run, "l", "Not saved: something else has changed the file")
+    run.type_text("\x03")
+    expect run.wait_for_exit(2s) == 1 and read_file("wren.json") == edited
+    after_screen = run.terminal_output().cut_text("\x1b[?1049l").1 else "still full-screen"
+    expect after_screen.contains("Wren, level 3 Wrecker")
+  })
+}
+
+test "a file that can't be read isn't taken for a new hero" with scenarios {
+  scenarios.run(main, autostart: false, () => {
+    write_file("heroes/wren.json", wren)
+    result = run_command("heroes")
+    expect result.exit_code == 1 and result.stderr.contains("can't open the hero")
   })
 }
 
