@@ -15,7 +15,7 @@ It's laid out for a terminal of 80 by 24 or larger.
 |-|-|
 | ← → and ↑ ↓ | Turn the page, and move on it |
 | + and - | Take or drop a choice, or one rank. Space and Enter tick or untick |
-| Tab | Go to the numbers, where Enter opens one |
+| Tab | Go to the numbers, where Enter opens one. PgUp and PgDn scroll a long list of parts |
 | l and x | Add a level, or remove the last |
 | m | Go to the next marked choice |
 | n, u, ? and q | Name the hero, undo, help and quit |

@@ -51,18 +51,25 @@ pub fn show(edit app: App, standing: Standing) {
 
 pub fn parts_dialog(edit app: App, standing: Standing) {
   opened = figure(standing, app.number_row)
+  parts = opened.number.parts
   ui.dialog("parts", "{opened.name} at level {standing.level}", width: :fixed(60), () => {
     ui.column(padding: (1, 0), () => {
       ui.text(opened.about, style: Style { italic: true })
       ui.separator()
-      for part in opened.number.parts { part_row(part) }
-      if opened.number.parts.is_empty() { ui.label("Nothing adds to it yet.", style: styles.muted) }
+
+      // Only the parts scroll, so that the total and the keys stay in view. Each number has a list
+      // of its own, which starts at the top.
+      list = "parts of {opened.name}"
+      ui.scroll_list(list, parts.size, takes_focus: false, height: :fit, at => part_row(parts[at]))
+      if parts.is_empty() { ui.label("Nothing adds to it yet.", style: styles.muted) }
       ui.separator()
       ui.label(
         "{unicode.pad_start("= {opened.number.total}", 6)}  {opened.name}",
         style: styles.strong,
       )
-      ui.label("↑↓ other numbers  Esc close", style: styles.muted, align: :right)
+      (first, end) = ui.visible_items(list)
+      scrolling: Str = if end - first < parts.size { "PgUp PgDn more parts  " } else { "" }
+      ui.label("{scrolling}↑↓ other numbers  Esc close", style: styles.muted, align: :right)
     })
 
     if ui.is_pressed(:up) and app.number_row > 0 { app.number_row -= 1 }

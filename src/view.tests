@@ -1,11 +1,14 @@
 // A Session runs the view with no terminal.
 import random
 import ./helpers { hero_with }
+import ./rulebook { Currency }
 import ./rulebook_file
 
 const down = "\x1b[B"
 const right = "\x1b[C"
 const left = "\x1b[D"
+const up = "\x1b[A"
+const page_down = "\x1b[6~"
 
 type Player { app: App, session: ui.Session }
 
@@ -63,6 +66,81 @@ test "points open to show what was earned and spent" {
   expect screen.contains("+20  Harbor Heir, level 1") and screen.contains("-3  Sling, level 1")
 }
 
+// The rows of the open dialog, on a screen 80 wide, in three groups: above, in and below its parts.
+fn dialog_rows(screen: Str) -> List<List<Text>> {
+  var groups: List<List<Text>> = [[]]
+  for line in screen.lines() {
+    var row = ""
+    chars = line.char_list()
+    if chars.get(10) != '│' or chars.get(69) != '│' { continue }
+    for char in chars[11..69] {
+      if char != '┃' { row.push_char(char) }
+    }
+
+    if row.contains("──") { groups.push([]) } else { groups[groups.size - 1].push(row.trim()) }
+  }
+
+  groups
+}
+
+// This hero spends every skill point, so by level 8 they have 27 parts.
+const scholar: List<Text> = [
+  "Wrecker, Might, Climbing, Climbing, Sailing, Sailing, Sneaking, Sneaking, Oilskin Coat",
+  "Parley, Parley, Sharkskin Jack",
+  "Tide Lore, Tide Lore",
+  "Climbing, Sailing",
+  "Sneaking, Parley",
+  "Tide Lore, Climbing",
+  "Sailing",
+  "Sneaking, Parley",
+]
+
+// Opens a number on the page of a level after the first.
+fn opened(level: Level, row: Size, height: Int) -> Player {
+  var player = Player(scholar.map(names => names[..]))
+  player.session.resize((80, height))
+  _ = player.press("{right.repeat(level + 2)}\t{down.repeat(row)}\r")
+  player
+}
+
+test "every number is the sum of the parts that it shows, and shows all of them" {
+  level = each(3, 8)
+  var player = opened(level, 0, height: 60)
+  (book, verdicts) = (copy player.app.book, copy player.app.verdicts)
+  standing = standing_at(book, verdicts, level)
+  numbers = Currency.all.map(currency => (copy currency.title, standing.ledger(currency)))
+    + book.stats.map(stat => (copy stat.name[..], standing.number(stat)))
+  for (name, number) in numbers {
+    groups = dialog_rows(player.press(""))
+    rows = groups[1].filter(row => row != "Nothing adds to it yet.")
+    expect rows.size == number.parts.size
+    for at, part in number.parts { expect rows[at].contains(part.source) }
+
+    // The amount of a part that doesn't count is in brackets.
+    amounts = rows.filter_map(row => row.cut(' ').0.to_int())
+    expect amounts.sum() == number.total and groups[2][0] == "= {number.total}  {name}"
+    expect not groups[2][1].contains("PgDn")
+    _ = player.press(down)
+  }
+}
+
+test "parts that don't fit can be paged through, with the total in view" {
+  var tall = opened(8, 1, height: 60), player = opened(8, 1, height: 24)
+  all = dialog_rows(tall.press(""))[1]
+  top = dialog_rows(player.press(""))
+  bottom = dialog_rows(player.press(page_down))
+  expect all.size == 27 and top[1].size + bottom[1].size >= all.size
+  expect top[1] == all.first_items(top[1].size) and bottom[1] == all.last_items(bottom[1].size)
+  for groups in [top, bottom] {
+    expect groups[0] == ["23 spent + 0 left = 23 earned"]
+    expect groups[2] == ["= 0  Skill points", "PgUp PgDn more parts  ↑↓ other numbers  Esc close"]
+  }
+
+  // A list starts at its top when the player comes back to it.
+  expect player.press(up).contains("Ability points at level 8")
+  expect dialog_rows(player.press(down)) == top
+}
+
 test "each new level adds a page, up to the rulebook's last" {
   var player = Player(["Wrecker"])
   expect player.press("l").contains("Level 2: 9 ability points left")
@@ -111,7 +189,7 @@ const some_keys = [
   down,
   down,
   down,
-  "\x1b[6~",
+  page_down,
   right,
   left,
   "+",
