@@ -66,3 +66,24 @@ test "a new pick can't take points from its own level, but can from a later one"
   expect offered(["", "", "Whalebone Belt, Hagstone"], 1, "Rope and Grapnel") == :paid(6)
   expect offered(["Wits, Wits"], 1, "Wits") == :paid(2)
 }
+
+// Whether a Rope, at this price, can be added to gear that's bought with 5 coins.
+fn rope_offer(price: Int, gear: Str) -> Outcome {
+  book = rulebook_file.parse("""
+    \{"title": "Dust", "bonus_kinds": [], "ability_prices": [], "skill_prices": [],
+     "levels": [\{"grants": \{"coin": 5}, "max_rank": 1}],
+     "abilities": [], "derived": [], "skills": [], "backgrounds": [], "talents": [],
+     "gear": [\{"name": "Rope", "about": "Long.", "price": {price}},
+              \{"name": "Map", "about": "It leads to gold.", "price": 2, "grants": \{"coin": 10}},
+              \{"name": "Mule", "about": "Slow.", "price": 9}]}
+    """)
+  offer(book, review(book, hero_with(book, [gear])), pick_of(book, 1, "Rope"))
+}
+
+test "a new pick leaves enough for each one below it, at the time that it's paid for" {
+  // The Map's coins pay for the Mule, so the Rope needn't leave any for that.
+  expect rope_offer(3, "Map, Mule") == :paid(3)
+
+  // The level ends with 13 coins, but they come too late to pay for the Map.
+  expect rope_offer(4, "Map") == :marked(:cannot_afford(:coin, 4, 3))
+}
