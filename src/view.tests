@@ -1,8 +1,12 @@
 // A Session runs the view with no terminal.
 import random
 import ./helpers { hero_with }
-import ./rulebook { Currency }
+import ./hero { Hero }
+import ./pick { Pick }
+import ./review { is_met, review }
+import ./rulebook { Currency, Rulebook }
 import ./rulebook_file
+import ./samples { random_book, random_hero }
 
 const down = "\x1b[B"
 const right = "\x1b[C"
@@ -46,6 +50,68 @@ test "a mark shows in the header, on its page's tab and on its row" {
   expect gear.contains("[x] Boat Hook        ! needs Might 2")
   expect gear.contains("Doesn't count: it needs Might 2.")
   expect not player.press("{left}{left}+").contains("!")
+}
+
+test "a page's points, ranks and limits are those of its own level" {
+  var player = Player(["Wrecker, Might", "Might", "", "Might"])
+  screen = player.press(right)
+  expect screen.contains("Abilities: 7 ability points left") and screen.contains("+1 Might ● ")
+  expect screen.contains("Rank 1, of at most 3 at this level")
+  expect player.press(right.repeat(3)).contains("Level 2: 7 ability points left")
+  expect player.press(right.repeat(2)).contains("Rank 3, of at most 4 at this level")
+}
+
+test "a need isn't ticked by gear that's lower on the page, but is from the next level" {
+  var player = Player(["Might", "", "Whalebone Belt, Brawler", ""])
+  expect player.press("m").contains("Needs  ✗ Might 2")
+  expect player.press("{right}{down.repeat(13)}").contains("Needs  ✓ Might 2")
+}
+
+// The screen with this pick selected, below the header and the tabs. Nothing on it is cut off.
+fn page_with(book: Rulebook, hero: Hero, pick: Pick) -> Text {
+  var player = Player { app: App.new(book, hero), session: ui.Session.new((100, 30)) }
+  while player.app.page != page_of(pick) { player.app.turn_page(1) }
+  player.app.row = player.app.page.rows(book).find(pick) else panic("its page offers it")
+  player.press("").lines()[2..].join("\n")
+}
+
+fn cut_back(take hero: Hero, level: Level) -> Hero {
+  while hero.level > level { hero.remove_level() }
+  hero
+}
+
+test "a page looks the same whatever the hero gains at later levels" (seed: u64) {
+  var rng = random.new(seed)
+  book = random_book(edit rng)
+  hero = random_hero(edit rng, book)
+  offered = pages(hero.level - 1).flat_map(page => page.rows(book))
+  for _ in 0..4 {
+    pick = offered[rng.below(offered.size)]
+    expect page_with(book, hero, pick) == page_with(book, cut_back(hero, pick.level), pick)
+  }
+}
+
+test "a choice's needs are ticked by what's above it, and nothing else" (seed: u64) {
+  var rng = random.new(seed)
+  book = random_book(edit rng)
+  hero = random_hero(edit rng, book)
+  for pick in pages(hero.level).flat_map(page => page.rows(book)) {
+    if pick.choice.needs.is_empty() { continue }
+    var earlier = cut_back(hero, pick.level)
+    for other in hero.picks {
+      if other.choice.position > pick.choice.position and other.level == pick.level {
+        earlier.drop_pick(other)
+      }
+    }
+
+    verdicts = review(book, earlier)
+    standing = standing_at(book, verdicts, pick.level)
+    ticks = pick.choice.needs.map(need => {
+      "{if is_met(need, standing) { "✓" } else { "✗" }} {wording.need(need)}"
+    })
+
+    expect page_with(book, hero, pick).contains("Needs  {ticks.join("  ")}  ")
+  }
 }
 
 test "a number opens to show its parts, as they are at the page's level" {
