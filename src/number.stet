@@ -25,6 +25,7 @@ pub fn Number.new() -> Number { Number {} }
 // Adds a part that stacks with everything.
 pub fn Number.add(edit self, source: Str, amount: Int) {
   claim @total == old @total + amount
+  claim @parts == old @parts + [Part { source, amount, kind: none, counts: true }]
 
   @parts.push(Part { source, amount, kind: none, counts: true })
   @total += amount
@@ -32,6 +33,26 @@ pub fn Number.add(edit self, source: Str, amount: Int) {
 
 // Adds a bonus, which counts only if it beats the best of its kind. The earlier one wins a tie.
 pub fn Number.add_bonus(edit self, source: Str, amount: Int, kind: Str) {
+  // The bonus is always listed, and counts if it's larger than every other of its kind.
+  claim @parts.size == old @parts.size + 1
+  claim @parts[old @parts.size] == Part {
+    source,
+    amount,
+    kind,
+    counts: (old @parts).all(part => part.kind != kind or part.amount < amount),
+  }
+
+  // Every earlier part is kept, and stops counting only if this bonus beats it.
+  claim every i, part in old @parts {
+    @parts[i]
+      == Part { ..part, counts: part.counts and (part.kind != kind or part.amount >= amount) }
+  }
+
+  // So gaining a bonus never lowers a number, and never raises it by more than the bonus.
+  claim if amount >= 0 and (old @parts).all(part => part.amount >= 0) {
+    old @total <= @total <= old @total + amount
+  }
+
   var counts = true
   if @parts.find_where(part => part.counts and part.kind == kind) is some(best) {
     counts = amount > @parts[best].amount
