@@ -1,7 +1,7 @@
 // What a hero has at one moment of their career: ranks, numbers and points.
-import ./number { Number }
+import ./number { Number, Part }
 import ./pick { Verdict }
-import ./rulebook { Currency, Level, Rulebook, Stat }
+import ./rulebook { Bonus, Currency, Level, Rulebook, Stat }
 
 // `history` has the verdicts up to that moment and no others, so nothing here can see a later gain.
 pub data Standing { book: read Rulebook, level: Level, history: [Verdict] }
@@ -11,28 +11,106 @@ pub fn Standing.rank(self, name: Str) -> Size {
   @history.count(verdict => verdict.counts() and verdict.pick.choice.name == name)
 }
 
+// What the parts that aren't bonuses add up to.
+spec fn plain_total(parts: [Part]) -> Int {
+  parts.sum(part => if part.kind is none { part.amount } else { 0 })
+}
+
+spec fn is_part_for(part: Part, verdict: Verdict, bonus: Bonus) -> Bool {
+  part.source == verdict.pick.choice.name
+    and part.amount == bonus.amount
+    and part.kind == bonus.kind
+}
+
+// Every bonus to `name` from a pick that counts is one of the parts.
+spec fn has_every_bonus(parts: [Part], history: [Verdict], name: Str) -> Bool {
+  every verdict in history {
+    every bonus in verdict.pick.choice.bonuses {
+      if verdict.counts() and bonus.to == name {
+        any part in parts { is_part_for(part, verdict, bonus) }
+      }
+    }
+  }
+}
+
+// Every bonus among the parts is one to `name`, from a pick that counts.
+spec fn has_no_other_bonus(parts: [Part], history: [Verdict], name: Str) -> Bool {
+  every part in parts {
+    part.kind is none or any verdict in history {
+      verdict.counts() and any bonus in verdict.pick.choice.bonuses {
+        bonus.to == name and is_part_for(part, verdict, bonus)
+      }
+    }
+  }
+}
+
 pub fn Standing.number(self, stat: Stat) -> Number {
+  claim has_every_bonus(result.parts, @history, stat.name)
+  claim has_no_other_bonus(result.parts, @history, stat.name)
+  claim plain_total(result.parts)
+    == stat.base
+      + @level * stat.per_level
+      + stat.adds.map(name => @ability_score(name)).sum()
+      + @rank(stat.name)
+
   var number = Number.new()
   if stat.base > 0 { number.add("Base", stat.base) }
   if stat.per_level > 0 { number.add("Level", @level * stat.per_level) }
 
-  for name in stat.adds {
-    // An ability adds no others, so its ranks and bonuses are all of its score.
-    var ability = Number.new()
-    @add_gains(edit ability, name)
-    number.add(name, ability.total)
+  scores = stat.adds.map(name => @ability_score(name))
+  for at, name in stat.adds {
+    invariant every part in number.parts { part.kind is none }
+    invariant plain_total(number.parts) == stat.base + @level * stat.per_level + scores[..at].sum()
+
+    number.add(name, scores[at])
   }
 
   @add_gains(edit number, stat.name)
   number
 }
 
+// An ability adds no others, so its ranks and bonuses are all of its score.
+fn Standing.ability_score(self, name: Str) -> Int {
+  claim result == @gains(name).total
+
+  @gains(name).total
+}
+
+fn Standing.gains(self, name: Str) -> Number {
+  claim has_every_bonus(result.parts, @history, name)
+  claim has_no_other_bonus(result.parts, @history, name)
+  claim plain_total(result.parts) == @rank(name)
+
+  var ability = Number.new()
+  @add_gains(edit ability, name)
+  ability
+}
+
 fn Standing.add_gains(self, edit number: Number, name: Str) {
+  proved require every part in number.parts { part.kind is none }
+  claim has_every_bonus(number.parts, @history, name)
+  claim has_no_other_bonus(number.parts, @history, name)
+  claim plain_total(number.parts) == plain_total(old number.parts) + @rank(name)
+
   ranks = @rank(name)
   if ranks > 0 { number.add("Ranks", ranks) }
-  for verdict in @history {
+  for at, verdict in @history {
+    invariant has_every_bonus(number.parts, @history[..at], name)
+    invariant has_no_other_bonus(number.parts, @history, name)
+    invariant plain_total(number.parts) == plain_total(old number.parts) + ranks
+
     if not verdict.counts() { continue }
-    for bonus in verdict.pick.choice.bonuses {
+    for index, bonus in verdict.pick.choice.bonuses {
+      invariant has_every_bonus(number.parts, @history[..at], name)
+      invariant every done in verdict.pick.choice.bonuses[..index] {
+        if done.to == name {
+          any part in number.parts { is_part_for(part, verdict, done) }
+        }
+      }
+
+      invariant has_no_other_bonus(number.parts, @history, name)
+      invariant plain_total(number.parts) == plain_total(old number.parts) + ranks
+
       if bonus.to == name {
         number.add_bonus(verdict.pick.choice.name, bonus.amount, bonus.kind)
       }
