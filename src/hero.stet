@@ -12,7 +12,7 @@ pub type Hero {
   claim every pick in @picks { pick.level <= @level }
   claim every i, a in @picks {
     every j, b in @picks {
-      if i < j { a.level <= b.level }
+      if i < j { not b.comes_before(a) }
     }
   }
 

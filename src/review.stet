@@ -84,20 +84,57 @@ pub fn standing_at(book: Rulebook, verdicts: [Verdict], level: Level) -> Standin
 
 // The standing that a new pick would be judged by.
 pub fn standing_before(book: Rulebook, verdicts: [Verdict], pick: Pick) -> Standing {
+  claim identical(result.book, book)
+  claim result.level == pick.level and result.history == verdicts[..result.history.size]
+  claim every verdict in result.history { not pick.comes_before(verdict.pick) }
+  claim if verdicts.get(result.history.size) is some(next) { pick.comes_before(next.pick) }
+
   end = verdicts.find_where(verdict => pick.comes_before(verdict.pick)) else verdicts.size
   Standing { book, level: pick.level, history: verdicts[..end] }
+}
+
+spec fn is_in_level_order(verdicts: [Verdict]) -> Bool {
+  every i, a in verdicts {
+    every j, b in verdicts {
+      if i < j { a.pick.level <= b.pick.level }
+    }
+  }
+}
+
+// Whether each pick from `first` to the end of the level could still be paid for, when its turn
+// came, by a hero who had `price` fewer points.
+spec fn can_spare(book: Rulebook, verdicts: [Verdict], first: Int, pick: Pick, price: Int) -> Bool {
+  currency = pick.choice.section.currency
+  every i, verdict in verdicts {
+    if i >= first and verdict.pick.level <= pick.level {
+      verdict.cost(currency) + price <= balance(book, pick.level, verdicts[..i], currency)
+    }
+  }
 }
 
 // Says whether the player may add this pick. It has to be legal, and can't use points that its own
 // level has already spent. It may use those of a later level, whose picks are then marked.
 pub fn offer(book: Rulebook, verdicts: [Verdict], pick: Pick) -> Outcome {
+  spec place = standing_before(book, verdicts, pick)
+  claim if is_in_level_order(verdicts) {
+    (result is :paid(_))
+      == (judge(place, pick.choice) is :paid(price)
+        and can_spare(book, verdicts, place.history.size, pick, price))
+  }
+
+  claim if result is :paid(_) { result == judge(place, pick.choice) }
+
   before = standing_before(book, verdicts, pick)
   outcome = judge(before, pick.choice)
   :paid(price) = outcome else return outcome
 
   currency = pick.choice.section.currency
   var left = before.left(currency), spare = left
-  for verdict in verdicts[before.history.size..] {
+  for at in before.history.size..verdicts.size {
+    invariant left == balance(book, pick.level, verdicts[..at], currency)
+    invariant (price <= spare) == can_spare(book, verdicts[..at], before.history.size, pick, price)
+
+    verdict = verdicts[at]
     if verdict.pick.level > pick.level { break }
     left -= verdict.cost(currency)
     spare = min(spare, left)
