@@ -1,10 +1,11 @@
 // The state of the wizard, and what the player can do to it.
 import unicode
-import ./hero { Hero }
+import ./guarantees { later_levels_change_nothing }
+import ./hero { Hero, agree_up_to }
 import ./page { Page, page_of, pages }
 import ./pick { Pick, Verdict }
-import ./review { offer, review }
-import ./rulebook { Line, Rulebook }
+import ./review { offer, review, standing_at }
+import ./rulebook { Level, Line, Rulebook }
 import ./wording
 
 // What came of the last key.
@@ -28,13 +29,45 @@ pub type App {
   history: List<Frozen<Snapshot>> = [],  // The App is copied for each key, so these are shared.
 }
   // The verdicts are never stale.
+  claim review(@book, @hero) returns _
   claim @verdicts == review(@book, @hero)
 
 pub fn App.new(take book: Rulebook, take hero: Hero) -> App {
   App { verdicts: review(book, hero), book: Frozen.of(book), hero }
 }
 
-fn App.set_hero(edit self, take hero: Hero) { (@verdicts, @hero) = (review(@book, hero), hero) }
+// Whether every level below `changed` has the same verdicts, numbers and points in both.
+spec fn same_below(before: App, after: App, changed: Int) -> Bool {
+  every level: Level {
+    if level < changed {
+      identical(
+        standing_at(before.book, before.verdicts, level),
+        standing_at(after.book, after.verdicts, level),
+      )
+    }
+  }
+}
+
+fn App.set_hero(edit self, take hero: Hero) {
+  claim identical(@hero, old hero)
+  claim every level: Level {
+    if agree_up_to(old @hero.picks, @hero.picks, level) {
+      identical(standing_at(@book, old @verdicts, level), standing_at(@book, @verdicts, level))
+    }
+  }
+
+  spec before = @hero
+  (@verdicts, @hero) = (review(@book, hero), hero)
+  prove every level: Level {
+    if agree_up_to(before.picks, @hero.picks, level) {
+      identical(standing_at(@book, old @verdicts, level), standing_at(@book, @verdicts, level))
+    }
+  } by {
+    if agree_up_to(before.picks, @hero.picks, level) {
+      later_levels_change_nothing(@book, before, @hero, level)
+    }
+  }
+}
 
 pub fn App.selected(self) -> Pick? { @page.rows(@book).get(@row) }
 
@@ -46,6 +79,8 @@ pub fn App.turn_page(edit self, step: Int) {
 
 // Takes the selected choice, or its next rank.
 pub fn App.take_selected(edit self) {
+  claim if (old @page).level() is some(level) { same_below(old self, self, level) }
+
   pick = @selected() else return
   if offer(@book, @verdicts, pick) is :marked(problem) {
     @notice = :warning("{pick.choice.name} {wording.problem(problem, pick.choice)}.")
@@ -56,6 +91,8 @@ pub fn App.take_selected(edit self) {
 }
 
 pub fn App.drop_selected(edit self) {
+  claim if (old @page).level() is some(level) { same_below(old self, self, level) }
+
   pick = @selected() else return
   if not @hero.picks.has(pick) {
     @notice = :warning("{pick.choice.name} wasn't taken on this page.")
@@ -67,6 +104,8 @@ pub fn App.drop_selected(edit self) {
 
 // Drops a choice without ranks if it's held, and otherwise takes it.
 pub fn App.toggle_selected(edit self) {
+  claim if (old @page).level() is some(level) { same_below(old self, self, level) }
+
   pick = @selected() else return
   if @hero.picks.has(pick) and not pick.choice.section.has_ranks {
     @drop_selected()
@@ -76,6 +115,8 @@ pub fn App.toggle_selected(edit self) {
 }
 
 pub fn App.add_level(edit self) {
+  claim same_below(old self, self, old @hero.level + 1)
+
   if @hero.level == @book.levels.size {
     @notice = :warning("{@book.title} ends at level {@hero.level}.")
     return
@@ -96,6 +137,7 @@ pub fn App.ask_to_remove_level(edit self) {
 
 pub fn App.remove_level(edit self) {
   require @hero.level > 1
+  claim same_below(old self, self, old @hero.level)
 
   removed = Page.later_level(@hero.level)
   @change(hero => hero.remove_level())

@@ -1,5 +1,5 @@
 // What's proved of a whole review, for every rulebook and every hero. Nothing here is run.
-import ./hero { Hero }
+import ./hero { Hero, agree_up_to }
 import ./pick { Verdict }
 import ./review { judge, review, standing_at }
 import ./rulebook { Currency, Level, Rulebook }
@@ -15,6 +15,25 @@ pub proof fn later_picks_change_nothing(book: Rulebook, a: Hero, b: Hero, shared
 
   if review(book, a) returns first {
     if review(book, b) returns second { replays_agree(book, first, second, shared) }
+  }
+}
+
+// If two heroes made the same picks up to a level, they have the same standing there. All of that
+// level's verdicts, numbers and points come from its standing.
+pub proof fn later_levels_change_nothing(book: Rulebook, a: Hero, b: Hero, level: Level) {
+  require agree_up_to(a.picks, b.picks, level)
+  claim if review(book, a) returns first {
+    if review(book, b) returns second {
+      identical(standing_at(book, first, level), standing_at(book, second, level))
+    }
+  }
+
+  if review(book, a) returns first {
+    if review(book, b) returns second {
+      shared = standing_at(book, first, level).history.size
+      prove shared == standing_at(book, second, level).history.size
+      later_picks_change_nothing(book, a, b, shared)
+    }
   }
 }
 

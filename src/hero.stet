@@ -18,6 +18,17 @@ pub type Hero {
 
 spec fn times(picks: [Pick], pick: Pick) -> Int { picks.count(other => other == pick) }
 
+// Whether the picks for this level and those before it are the same in both lists.
+pub spec fn agree_up_to(a: [Pick], b: [Pick], level: Int) -> Bool {
+  are_kept(a, b, level) and are_kept(b, a, level)
+}
+
+spec fn are_kept(from: [Pick], to: [Pick], level: Int) -> Bool {
+  every i, pick in from {
+    if pick.level <= level { i < to.size and identical(to[i], pick) }
+  }
+}
+
 pub fn Hero.new() -> Hero { Hero {} }
 
 pub fn Hero.background(self) -> read Pick? {
@@ -34,6 +45,10 @@ pub fn Hero.add_pick(edit self, pick: Pick) {
       or (other.choice.section is :background and pick.choice.section is :background)
   }
 
+  claim if pick.choice.section is not :background {
+    agree_up_to(old @picks, @picks, pick.level - 1)
+  }
+
   if pick.choice.section is :background {
     @picks.retain(other => other.choice.section is not :background)
   }
@@ -48,6 +63,7 @@ pub fn Hero.drop_pick(edit self, pick: Pick) {
   }
 
   claim @picks.size == old @picks.size - if (old @picks).has(pick) { 1 } else { 0 }
+  claim agree_up_to(old @picks, @picks, pick.level - 1)
 
   if @picks.find_last_where(other => other == pick) is some(index) { _ = @picks.remove(index) }
 }
@@ -58,8 +74,13 @@ pub fn Hero.add_level(edit self) { @level += 1 }
 pub fn Hero.remove_level(edit self) {
   require @level > 1
   claim @picks == (old @picks).filter(pick => pick.level < old @level)
+  claim agree_up_to(old @picks, @picks, @level)
 
   removed = @level
+  spec kept = @picks.find_where(pick => pick.level >= removed) else @picks.size
+  prove @picks[..kept].filter(pick => pick.level < removed) == @picks[..kept]
+  prove @picks[kept..].filter(pick => pick.level < removed).is_empty()
   @picks.retain(pick => pick.level < removed)
+  prove @picks == (old @picks)[..kept]
   @level -= 1
 }
