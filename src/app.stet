@@ -1,7 +1,7 @@
 // The state of the wizard, and what the player can do to it.
 import unicode
-import ./guarantees { later_levels_change_nothing }
-import ./hero { Hero, agree_up_to }
+import ./guarantees { later_levels_change_nothing, offers_are_honored }
+import ./hero { Hero, agree_up_to, times }
 import ./page { Page, page_of, pages }
 import ./pick { Pick, Verdict }
 import ./review { offer, review, standing_at }
@@ -81,17 +81,41 @@ pub fn App.turn_page(edit self, step: Int) {
 pub fn App.take_selected(edit self) {
   claim if (old @page).level() is some(level) { same_below(old self, self, level) }
 
+  // It's taken exactly when it's offered, and then it counts, at the price that was offered.
+  claim if (old self).selected() is some(pick) {
+    match offer(@book, old @verdicts, pick) {
+      :marked(_) => @hero == old @hero
+      :paid(price) => @hero.picks.has(pick)
+        and (pick.choice.section is :background
+          or (@hero.picks.size == old @hero.picks.size + 1
+            and @verdicts.has(Verdict { pick, outcome: :paid(price) })))
+    }
+  }
+
+  claim every other in old @hero.picks {
+    other.choice.section is :background
+      or times(@hero.picks, other) >= times(old @hero.picks, other)
+  }
+
   pick = @selected() else return
   if offer(@book, @verdicts, pick) is :marked(problem) {
     @notice = :warning("{pick.choice.name} {wording.problem(problem, pick.choice)}.")
     return
   }
 
+  spec before = @hero
   @change(hero => hero.add_pick(pick))
+  proof {
+    if pick.choice.section is not :background { offers_are_honored(@book, before, @hero, pick) }
+  }
 }
 
 pub fn App.drop_selected(edit self) {
   claim if (old @page).level() is some(level) { same_below(old self, self, level) }
+  claim every other in old @hero.picks {
+    times(@hero.picks, other)
+      == times(old @hero.picks, other) - if (old self).selected() == other { 1 } else { 0 }
+  }
 
   pick = @selected() else return
   if not @hero.picks.has(pick) {

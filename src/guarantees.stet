@@ -1,7 +1,7 @@
 // What's proved of a whole review, for every rulebook and every hero. Nothing here is run.
-import ./hero { Hero, agree_up_to }
-import ./pick { Verdict }
-import ./review { judge, review, standing_at }
+import ./hero { Hero, agree_up_to, is_added }
+import ./pick { Pick, Verdict }
+import ./review { judge, offer, review, standing_at, standing_before }
 import ./rulebook { Currency, Level, Rulebook }
 import ./standing { Standing, balance }
 
@@ -33,6 +33,30 @@ pub proof fn later_levels_change_nothing(book: Rulebook, a: Hero, b: Hero, level
       shared = standing_at(book, first, level).history.size
       prove shared == standing_at(book, second, level).history.size
       later_picks_change_nothing(book, a, b, shared)
+    }
+  }
+}
+
+// A pick that was offered at a price counts once it's added, and costs that price.
+pub proof fn offers_are_honored(book: Rulebook, a: Hero, b: Hero, pick: Pick) {
+  require is_added(a.picks, b.picks, pick)
+  claim if review(book, a) returns before {
+    if review(book, b) returns after {
+      if offer(book, before, pick) returns outcome {
+        outcome is :marked(_) or after.has(Verdict { pick, outcome })
+      }
+    }
+  }
+
+  if review(book, a) returns before {
+    if review(book, b) returns after {
+      place = standing_before(book, before, pick).history.size
+      prove place == (a.picks.find_where(other => pick.comes_before(other)) else a.picks.size)
+      later_picks_change_nothing(book, a, b, place)
+      prove after[place].pick == pick
+      if offer(book, before, pick) returns outcome {
+        prove outcome is :marked(_) or after[place].outcome == outcome
+      }
     }
   }
 }

@@ -16,7 +16,7 @@ pub type Hero {
     }
   }
 
-spec fn times(picks: [Pick], pick: Pick) -> Int { picks.count(other => other == pick) }
+pub spec fn times(picks: [Pick], pick: Pick) -> Int { picks.count(other => other == pick) }
 
 // Whether the picks for this level and those before it are the same in both lists.
 pub spec fn agree_up_to(a: [Pick], b: [Pick], level: Int) -> Bool {
@@ -27,6 +27,12 @@ spec fn are_kept(from: [Pick], to: [Pick], level: Int) -> Bool {
   every i, pick in from {
     if pick.level <= level { i < to.size and identical(to[i], pick) }
   }
+}
+
+// Whether `after` is `before` with one more of this pick, in its place in the order.
+pub spec fn is_added(before: [Pick], after: [Pick], pick: Pick) -> Bool {
+  place = before.find_where(other => pick.comes_before(other)) else before.size
+  identical(after, before[..place] + [pick] + before[place..])
 }
 
 pub fn Hero.new() -> Hero { Hero {} }
@@ -45,6 +51,11 @@ pub fn Hero.add_pick(edit self, pick: Pick) {
       or (other.choice.section is :background and pick.choice.section is :background)
   }
 
+  claim every other in @picks {
+    other == pick or times(@picks, other) <= times(old @picks, other)
+  }
+
+  claim if pick.choice.section is not :background { is_added(old @picks, @picks, pick) }
   claim if pick.choice.section is not :background {
     agree_up_to(old @picks, @picks, pick.level - 1)
   }
