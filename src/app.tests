@@ -1,6 +1,7 @@
 import random
 import ./helpers { hero_with }
 import ./rulebook_file
+import ./samples { random_book, random_hero }
 import ./sheet { sheet }
 
 fn app_with(levels: [Str]) -> App {
@@ -72,4 +73,40 @@ test "whatever is taken or dropped, a new pick counts and the sheet warns of eve
   }
 
   expect sheet(app.book, app.hero).count("\n  ! Level") == marked(app.verdicts).size
+}
+
+test "for any rulebook, a new pick takes nothing from its own level, and can be given back" (
+  seed: u64,
+) {
+  var rng = random.new(seed)
+  book = random_book(edit rng)
+  var app = App.new(book, random_hero(edit rng, book))
+  offered = pages(app.hero.level)[1..].flat_map(page => page.rows(book))
+  for _ in 0..20 {
+    pick = offered[rng.below(offered.size)]
+    app.select(try page_of(pick), pick.choice.name)
+    before = app.verdicts
+    app.take_selected()
+    if app.verdicts == before { continue }
+
+    // If it makes a marked pick legal again, that one may use up the points of another.
+    was = marked(before).filter(other => other.level == pick.level)
+    now = marked(app.verdicts).filter(other => other.level == pick.level)
+    if difference(was, now).is_empty() { expect now == was }
+
+    if rng.below(2) == 0 {
+      app.drop_selected()
+      expect app.verdicts == before
+    }
+  }
+}
+
+test "a name that can't be printed is refused, and the old one is kept" {
+  var app = app_with([""])
+  app.typed_name = "Wren"
+  app.accept_name()
+  app.typed_name = "Wr\x1b[2Jen"
+  app.accept_name()
+  expect app.hero.name == "Wren"
+  expect app.notice == :warning("A name can only have printable characters.")
 }

@@ -1,5 +1,7 @@
+import random
 import ./helpers { hero_with }
 import ./rulebook_file
+import ./samples { random_book, random_hero }
 
 fn sheet_of(levels: [Str]) -> Text {
   book = rulebook_file.built_in()
@@ -76,4 +78,48 @@ test "a rulebook without backgrounds doesn't ask for one" {
   var book = rulebook_file.built_in()
   book.choices.retain(choice => choice.section is not :background)
   expect not sheet(book, Hero.new()).contains("NOT READY")
+}
+
+fn without_warnings(text: Str) -> Text {
+  text.split_text("\n\n").filter(block => not block.starts_with("NOT READY")).join("\n\n")
+}
+
+// The words of the text, with one space before and after each.
+fn in_one_line(text: Str) -> Text { " {text.words().list().join(" ")} " }
+
+test "for any rulebook, a marked pick adds a warning to the sheet, and nothing else" (seed: u64) {
+  var rng = random.new(seed)
+  book = random_book(edit rng)
+  hero = random_hero(edit rng, book)
+  marks = review(book, hero).filter(verdict => not verdict.counts()).map(verdict => verdict.pick)
+  var legal = copy hero
+  for pick in marks { legal.drop_pick(pick) }
+
+  text = sheet(book, hero)
+  expect without_warnings(text) == without_warnings(sheet(book, legal))
+  expect not sheet(book, legal).contains("doesn't count")
+  for pick in marks {
+    expect text.count("  ! Level {pick.level}: {pick.choice.name} doesn't count.")
+      == marks.count(other => other == pick)
+  }
+}
+
+test "for any rulebook, the sheet has the last level's numbers, with all their parts" (seed: u64) {
+  var rng = random.new(seed)
+  book = random_book(edit rng)
+  hero = random_hero(edit rng, book)
+  verdicts = review(book, hero)
+  standing = Standing { book, level: hero.level, history: verdicts }
+  text = in_one_line(sheet(book, hero))
+  for stat in book.stats {
+    number = standing.number(stat)
+    working = number.parts.filter(part => part.counts).map(term).join(" + ")
+    rest = number.parts.filter(part => not part.counts).map(part => " {term(part)} doesn't stack")
+    expect text.contains(in_one_line("{stat.name} {number.total} {working}{rest.join("")}"))
+  }
+
+  for currency in Currency.all {
+    (spent, earned) = (standing.spent(currency), standing.earned(currency))
+    expect text.contains(" {currency.title} {spent} {earned - spent} {earned} ")
+  }
 }

@@ -61,6 +61,23 @@ test "a page's points, ranks and limits are those of its own level" {
   expect player.press(right.repeat(2)).contains("Rank 3, of at most 4 at this level")
 }
 
+test "the numbers beside a page are those at the end of its level" {
+  var player = Player(["Wrecker, Might, Oilskin Coat", "Might, Sharkskin Jack"])
+  (numbers, moves) = each(
+    (
+      "Ability points 7 Skill points 6 Talent points 0 Coins 24 Might 2 Grace 0 Wits 0 Heart 0 Health 10 Guard 11 Strike 2",
+      0,
+    ),
+    (
+      "Ability points 7 Skill points 8 Talent points 1 Coins 23 Might 3 Grace 0 Wits 0 Heart 0 Health 13 Guard 12 Strike 3",
+      4,
+    ),
+  )
+  rows = player.press(right.repeat(moves)).lines().filter_map(line => line.cut_text("││").1)
+  words = rows.flat_map(row => row.words().filter(word => word != "│" and word != "┃"))
+  expect words.join(" ").starts_with(numbers)
+}
+
 test "a need isn't ticked by gear that's lower on the page, but is from the next level" {
   var player = Player(["Might", "", "Whalebone Belt, Brawler", ""])
   expect player.press("m").contains("Needs  ✗ Might 2")
