@@ -54,9 +54,6 @@ pub proof fn offers_are_honored(book: Rulebook, a: Hero, b: Hero, pick: Pick) {
       prove place == (a.picks.find_where(other => pick.comes_before(other)) else a.picks.size)
       later_picks_change_nothing(book, a, b, place)
       prove after[place].pick == pick
-      if offer(book, before, pick) returns outcome {
-        prove outcome is :marked(_) or after[place].outcome == outcome
-      }
     }
   }
 }

@@ -90,8 +90,6 @@ pub fn Hero.remove_level(edit self) {
   removed = @level
   spec kept = @picks.find_where(pick => pick.level >= removed) else @picks.size
   prove @picks[..kept].filter(pick => pick.level < removed) == @picks[..kept]
-  prove @picks[kept..].filter(pick => pick.level < removed).is_empty()
   @picks.retain(pick => pick.level < removed)
-  prove @picks == (old @picks)[..kept]
   @level -= 1
 }

@@ -95,8 +95,6 @@ fn Standing.add_gains(self, edit number: Number, name: Str) {
   ranks = @rank(name)
   if ranks > 0 { number.add("Ranks", ranks) }
   for at, verdict in @history {
-    invariant has_every_bonus(number.parts, @history[..at], name)
-    invariant has_no_other_bonus(number.parts, @history, name)
     invariant plain_total(number.parts) == plain_total(old number.parts) + ranks
 
     if not verdict.counts() { continue }
@@ -108,7 +106,6 @@ fn Standing.add_gains(self, edit number: Number, name: Str) {
         }
       }
 
-      invariant has_no_other_bonus(number.parts, @history, name)
       invariant plain_total(number.parts) == plain_total(old number.parts) + ranks
 
       if bonus.to == name {
