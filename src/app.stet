@@ -93,8 +93,8 @@ pub fn App.take_selected(edit self) {
   }
 
   claim every other in old @hero.picks {
-    other.choice.section is :background
-      or times(@hero.picks, other) >= times(old @hero.picks, other)
+    times(@hero.picks, other) >= times(old @hero.picks, other)
+      or (other.choice.section is :background and old @page == :first_level(:background))
   }
 
   pick = @selected() else return
