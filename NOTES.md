@@ -6,6 +6,9 @@
   order on the screen. So two choices can never hold each other up.
 - **Does a marked choice still cost points?** No. It stays on its page, but gives nothing and costs
   nothing until the hero qualifies again.
+- **May a new choice pay its way with the points that it grants?** No. If the choices below it at its
+  level need its price, it's refused, even if its own grant would cover them. The player can drop
+  those, and take them again after it. Only a rulebook other than Lantern Coast can show this.
 - **Is a hero kept between runs?** The spec doesn't say. Heroes gain levels over many evenings, so
   one is kept if the player names a file.
 
@@ -25,7 +28,9 @@
 - Talents begin at level 2. Later levels offer everything but backgrounds.
 - A choice that isn't legal can't be taken. Nor can one that needs points already spent at its own
   level. It can use points that a later level spent, and that level's choices are then marked.
-- When points run short, the choices that come last in the order are the ones that are marked.
+- When points run short, the choices that come last in the order are the ones that are marked. That
+  can happen at a new choice's own level, if it makes a marked choice legal again.
+- If a rulebook lowers the limit on ranks at some level, the ranks taken before it still count.
 - A rank's price depends on how many ranks count before it, so an early rank raises later prices.
 - Gear is bought once and always in use. There are no slots and no selling.
 - Of two equal bonuses of one kind, the earlier counts. There are no penalties.
@@ -37,6 +42,7 @@
   Ctrl-C saves too, but prints no sheet and exits with 130.
 - If something else has changed the file, it isn't overwritten. The screen says that the hero isn't
   saved, and at the end the sheet is printed and the exit code is 1, as for any save that fails.
+  Saving goes on if the file is removed, or comes to hold just what would be saved.
 - A hero's file is refused, and left alone, if it's for a rulebook with another title, or names a
   choice or a level that the pages don't offer.
 - A rulebook is refused if it has an unknown field, a name that's used twice or refers to nothing,

@@ -33,22 +33,38 @@ The game is the data in src/lantern_coast.json. Copy it, edit it, and pass it in
 - A need is `{"level": 4}`, `{"score": ["Might", 2]}` or `{"has": "Brawler"}`.
 
 ## What's proved
-These hold for every rulebook and every hero.
-- **Later choices change nothing earlier.** Choices are judged in level order, each from those before
-  it, so two heroes who begin alike get the same verdicts on that beginning.
+These hold for every rulebook and every hero, whenever the code doesn't panic.
+- **Later choices change nothing earlier.** Each choice is judged from those before it. Taking or
+  dropping one leaves the verdicts, numbers and points of every earlier level as they were, and so
+  does adding or removing a level. That each page shows its own level's is only tested.
 - **A choice counts exactly when** it has a rank left, its needs are met and it can be paid for.
-  Working out the scores and ranks that a need is tested against is only tested.
+  Counting ranks, and testing one need against the hero, are only tested.
+- **A choice can be taken exactly when** it would count, and each choice below it that counts at its
+  level could still be paid for without the points that it costs. It then counts, at the price that
+  was offered. That a new background counts is only tested.
 - **Only the largest bonus of each kind counts,** once, and a number is the sum of its parts that
-  count. Gathering the right parts is only tested.
-- **Points spent plus points left equal points earned,** and no level is ever in debt. The list that
-  opens from a kind of points adds up to what's left.
+  count. Its bonuses are all those of the choices that count, and no others, and adding one loses no
+  part. Its other parts add up to its base, its level's share, its abilities and its ranks. That the
+  screen and the sheet show all those parts is only tested.
+- **Points spent plus points left equal points earned,** and no level is ever in debt. The parts of a
+  kind of points add up to what's left. Which purse a price or a grant goes to is only tested.
 - **Taking or dropping a choice loses no other,** except that a background replaces the old one, and
-  the verdicts that the wizard holds are always those of the current hero.
+  the verdicts that the wizard holds are always those of the current hero. Which key does what is
+  only tested.
+- **Any difference from the last saved hero counts as unsaved,** until a save succeeds, and nothing
+  but that save writes a file. When it runs, what it writes, and that it doesn't overwrite anyone
+  else's change, are only tested.
 
 ## What's only tested
-Numbers, points and verdicts are compared with a plain model on random heroes. The screen, its keys,
-undo, the sheet, reading a rulebook and saving are tested too, the last with a failing disk and with
-two runs on one file. Indexes and arithmetic that aren't proved are checked at run time.
+- Numbers, points, verdicts and what each page offers are compared with a plain model, on random
+  heroes and small random rulebooks.
+- On such rulebooks, a page looks the same without the later levels, a need is ticked only by what's
+  above it, and a marked choice adds nothing to the sheet but its warning.
+- Each kind of change is saved by itself. Saving is also tried with kills, power cuts, a failing disk
+  and two runs on one file.
+- The rest of the screen, its keys, undo and reading files have ordinary tests.
+
+Indexes and arithmetic that aren't proved are checked at run time.
 
 ## Where things are
 | In src/ | What it has |
@@ -56,7 +72,7 @@ two runs on one file. Indexes and arithmetic that aren't proved are checked at r
 | rulebook, rulebook_file | What a rulebook holds, and reading one |
 | hero, pick, hero_file | What the player chose, and saving it |
 | number, standing, review | Stacking, a hero's numbers and points, and legality |
-| guarantees | The proofs about a whole review |
+| guarantees | The proofs about a whole review, and about two of them |
 | page, app | The wizard's state and actions |
 | view, choices_view, numbers_view, dialogs, styles | The screen |
 | sheet, wording | The printable sheet, and the words that it shares with the screen |
