@@ -67,6 +67,13 @@ test "a new pick can't take points from its own level, but can from a later one"
   expect offered(["Wits, Wits"], 1, "Wits") == :paid(2)
 }
 
+test "a refusal doesn't count coins that were spent lower on the page" {
+  // Of 30 coins, 3 are left. The Hagstone is below both of these, and cost 14.
+  bought = ["Wrecker, Might, Grace, Grace, Gutting Knife, Boat Hook, Hagstone"]
+  expect offered(bought, 1, "Oilskin Coat") == :marked(:cannot_afford(:coin, 6, 3))
+  expect offered(bought, 1, "Harpoon") == :marked(:cannot_afford(:coin, 18, 3))
+}
+
 // Whether a Rope, at this price, can be added to gear that's bought with 5 coins.
 fn rope_offer(price: Int, gear: Str) -> Outcome {
   book = rulebook_file.parse("""
