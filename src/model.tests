@@ -172,3 +172,15 @@ test "every row of every page is offered as the model says, for any rulebook" (s
     expect price == offered_price(book, hero, pick)
   }
 }
+
+test "a refusal never says that more is left than the level has, for any rulebook" (seed: u64) {
+  var rng = random.new(seed)
+  book = random_book(edit rng)
+  hero = random_hero(edit rng, book)
+  verdicts = review(book, hero)
+  for pick in pages(hero.level).flat_map(page => page.rows(book)) {
+    if offer(book, verdicts, pick) is :marked(:cannot_afford(currency, _, left)) {
+      expect 0 <= left <= standing_at(book, verdicts, pick.level).left(currency)
+    }
+  }
+}

@@ -124,6 +124,18 @@ pub fn offer(book: Rulebook, verdicts: [Verdict], pick: Pick) -> Outcome {
 
   claim if result is :paid(_) { result == judge(place, pick.choice) }
 
+  // If the price is too high, the player is told the most that they could have paid.
+  claim if is_in_level_order(verdicts)
+      and result is :marked(:cannot_afford(currency, price, left)) {
+    first = place.history.size
+    in_purse = balance(book, pick.level, place.history, currency)
+    currency == pick.choice.section.currency
+      and left < price
+      and left <= in_purse
+      and can_spare(book, verdicts, first, pick, left)
+      and (left == in_purse or not can_spare(book, verdicts, first, pick, left + 1))
+  }
+
   before = standing_before(book, verdicts, pick)
   outcome = judge(before, pick.choice)
   :paid(price) = outcome else return outcome
