@@ -1,6 +1,6 @@
 // Decides which of a hero's picks are legal, by replaying them in order from the start.
 import ./hero { Hero }
-import ./pick { Outcome, Pick, Verdict }
+import ./pick { Outcome, Pick, Problem, Verdict }
 import ./rulebook { Choice, Currency, Level, Need, Rulebook }
 import ./standing { Standing, balance }
 
@@ -22,10 +22,27 @@ spec fn is_legal(standing: Standing, choice: Choice) -> Bool {
     and standing.spent(currency) + choice.prices[next_rank - 1] <= standing.earned(currency)
 }
 
+// Whether this really is something that stands in the way of the choice.
+spec fn is_true_of(problem: Problem, standing: Standing, choice: Choice) -> Bool {
+  rank = standing.rank(choice.name)
+  match problem {
+    :no_more_ranks => rank >= choice.prices.size
+    :above_max_rank(most) => choice.section.has_ranks
+      and most == standing.book.levels[standing.level - 1].max_rank
+      and rank >= most
+    :unmet(need) => choice.needs.has(need) and not is_met(need, standing)
+    :cannot_afford(currency, price, left) => currency == choice.section.currency
+      and choice.prices.get(rank) == price
+      and left == balance(standing.book, standing.level, standing.history, currency)
+      and left < price
+  }
+}
+
 // Says what happens if a hero with this standing takes the choice, or its next rank.
 pub fn judge(standing: Standing, choice: Choice) -> Outcome {
   claim (result is :paid(_)) == is_legal(standing, choice)
   claim if result is :paid(price) { price == choice.prices[standing.rank(choice.name)] }
+  claim if result is :marked(problem) { is_true_of(problem, standing, choice) }
 
   rank = standing.rank(choice.name)
   price = choice.prices.get(rank) else return :marked(:no_more_ranks)
@@ -138,13 +155,21 @@ pub fn offer(book: Rulebook, verdicts: [Verdict], pick: Pick) -> Outcome {
 
   before = standing_before(book, verdicts, pick)
   outcome = judge(before, pick.choice)
-  :paid(price) = outcome else return outcome
+  price = match outcome {
+    :paid(asked) | :marked(:cannot_afford(_, asked, _)) => asked
+    else => return outcome
+  }
 
   currency = pick.choice.section.currency
   var left = before.left(currency), spare = left
   for at in before.history.size..verdicts.size {
     invariant left == balance(book, pick.level, verdicts[..at], currency)
-    invariant (price <= spare) == can_spare(book, verdicts[..at], before.history.size, pick, price)
+    invariant spare <= balance(book, pick.level, before.history, currency)
+    invariant can_spare(book, verdicts[..at], before.history.size, pick, spare)
+    invariant spare == balance(book, pick.level, before.history, currency)
+      or not can_spare(book, verdicts[..at], before.history.size, pick, spare + 1)
+    invariant (price <= spare)
+      == (outcome is :paid(_) and can_spare(book, verdicts[..at], before.history.size, pick, price))
 
     verdict = verdicts[at]
     if verdict.pick.level > pick.level { break }
