@@ -56,6 +56,14 @@ test "a marked pick can be dropped, but only on its own page" {
   expect app.hero.picks.is_empty()
 }
 
+test "dropping a marked rank doesn't say that it's legal again" {
+  var app = app_with(["Wrecker", "Might, Might, Might, Grace, Grace, Grace, Heart, Heart"])
+  expect marked(app.verdicts).size == 1
+  app.select(:later_level(2), "Heart")
+  app.drop_selected()
+  expect marked(app.verdicts).is_empty() and app.notice == :quiet
+}
+
 test "whatever is taken or dropped, a new pick counts and the sheet warns of every mark" (
   seed: u64,
 ) {
