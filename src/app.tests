@@ -109,6 +109,44 @@ test "for any rulebook, a new pick takes nothing from its own level, and can be 
   }
 }
 
+fn ranks_that_count(verdicts: [Verdict], pick: Pick) -> Size {
+  verdicts.count(verdict => verdict.pick == pick and verdict.counts())
+}
+
+test "for any rulebook, a notice names just the picks that were lost, or else won back" (
+  seed: u64,
+) {
+  var rng = random.new(seed)
+  book = random_book(edit rng)
+  var app = App.new(book, random_hero(edit rng, book))
+  offered = pages(app.hero.level).flat_map(page => page.rows(book))
+  for _ in 0..20 {
+    is_drop = rng.below(2) == 0
+    pick = rng.choice(if is_drop { app.hero.picks } else { offered }) else continue
+    app.select(try page_of(pick), pick.choice.name)
+    app.notice = :quiet
+    before = app.verdicts
+    if is_drop { app.drop_selected() } else { app.take_selected() }
+    if app.verdicts == before { continue }
+
+    var lost = List<Pick>(), won = List<Pick>()
+    for other in offered {
+      if other == pick or not app.hero.picks.has(other) { continue }
+      gain = ranks_that_count(app.verdicts, other) - ranks_that_count(before, other)
+      if gain < 0 { lost.push(other) }
+      if gain > 0 and not marked(app.verdicts).has(other) { won.push(other) }
+    }
+
+    if not lost.is_empty() {
+      expect app.notice == :warning("Now marked: {listed(lost)}.")
+    } else if not won.is_empty() {
+      expect app.notice == :info("Legal again: {listed(won)}.")
+    } else {
+      expect app.notice == :quiet
+    }
+  }
+}
+
 test "a name that can't be printed is refused, and the old one is kept" {
   var app = app_with([""])
   app.typed_name = "Wren"
