@@ -217,6 +217,7 @@ pub fn App.undo(edit self) {
 // Makes a change to the hero, and says what it did to the other picks.
 fn App.change(edit self, apply: fn(edit Hero)) {
   before = marked(@verdicts)
+  held = copy @hero.picks
   @history.push(Frozen.of(Snapshot { hero: @hero, page: @page, row: @row }))
   var changed = @hero
   apply(edit changed)
@@ -224,7 +225,10 @@ fn App.change(edit self, apply: fn(edit Hero)) {
   after = marked(@verdicts)
 
   lost = difference(after, before)
-  regained = difference(before, after).filter(pick => @hero.picks.has(pick) and not after.has(pick))
+
+  // A mark also goes when its pick is given back, which wins nothing.
+  regained = difference(before, after)
+    .filter(pick => not after.has(pick) and copies(@hero.picks, pick) == copies(held, pick))
   if not lost.is_empty() {
     @notice = :warning("Now marked: {listed(lost)}.")
   } else if not regained.is_empty() {
@@ -236,10 +240,11 @@ pub fn marked(verdicts: [Verdict]) -> List<Pick> {
   verdicts.filter(verdict => not verdict.counts()).map(verdict => verdict.pick)
 }
 
+fn copies(picks: [Pick], pick: Pick) -> Size { picks.count(other => other == pick) }
+
 // The picks that `more` has more times than `fewer` does, each listed once.
 fn difference(more: [Pick], fewer: [Pick]) -> List<Pick> {
-  var extra =
-    more.filter(pick => more.count(other => other == pick) > fewer.count(other => other == pick))
+  var extra = more.filter(pick => copies(more, pick) > copies(fewer, pick))
   extra.dedup()
   extra
 }
