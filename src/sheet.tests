@@ -70,6 +70,12 @@ test "a marked choice is listed as a warning, and nowhere else" {
   expect text.count("Brawler") == 1
 }
 
+test "a warning about one rank doesn't disown the ranks that count" {
+  text = sheet_of(["Wrecker", "Might, Might, Might, Grace, Grace, Grace, Heart, Heart"])
+  expect text.contains("Level 2  Might +3, Grace +3, Heart +1")
+  expect text.contains("  ! Level 2: A rank of Heart doesn't count. It costs 1 ability point")
+}
+
 test "a hero without a background isn't ready" {
   expect sheet_of([""]).contains("NOT READY TO PLAY\n  ! No background has been chosen.\n")
 }

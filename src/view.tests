@@ -52,6 +52,12 @@ test "a mark shows in the header, on its page's tab and on its row" {
   expect not player.press("{left}{left}+").contains("!")
 }
 
+test "the details of a marked rank don't disown the ranks that count" {
+  var player = Player(["Wrecker", "Might, Might, Might, Grace, Grace, Grace, Heart, Heart"])
+  screen = player.press("m")
+  expect screen.contains("+2 Heart ● ") and screen.contains("A rank doesn't count: it costs 1")
+}
+
 test "a page's points, ranks and limits are those of its own level" {
   var player = Player(["Wrecker, Might", "Might", "", "Might"])
   screen = player.press(right)
