@@ -76,6 +76,11 @@ test "a warning about one rank doesn't disown the ranks that count" {
   expect text.contains("  ! Level 2: A rank of Heart doesn't count. It costs 1 ability point")
 }
 
+test "a warning about a talent that was taken twice doesn't disown the first" {
+  expect sheet_of(["Wrecker", "Sea Legs", "Sea Legs"])
+    .contains("  ! Level 3: A repeat of Sea Legs doesn't count. It is already taken.")
+}
+
 test "a hero without a background isn't ready" {
   expect sheet_of([""]).contains("NOT READY TO PLAY\n  ! No background has been chosen.\n")
 }
@@ -105,8 +110,27 @@ test "for any rulebook, a marked pick adds a warning to the sheet, and nothing e
   expect without_warnings(text) == without_warnings(sheet(book, legal))
   expect not sheet(book, legal).contains("doesn't count")
   for pick in marks {
-    expect text.count("  ! Level {pick.level}: {pick.choice.name} doesn't count.")
-      == marks.count(other => other == pick)
+    openings: List<Text> = if pick.choice.section.has_ranks {
+      ["A rank of "]
+    } else {
+      ["", "A repeat of "]
+    }
+
+    warnings =
+      openings.map(opening => "  ! Level {pick.level}: {opening}{pick.choice.name} doesn't count.")
+    expect warnings.sum(warning => Int(text.count(warning))) == marks.count(other => other == pick)
+  }
+}
+
+test "for any rulebook, the sheet never says that a choice doesn't count if it does" (seed: u64) {
+  var rng = random.new(seed)
+  book = random_book(edit rng)
+  hero = random_hero(edit rng, book)
+  text = in_one_line(sheet(book, hero))
+  for Verdict { pick, outcome } in review(book, hero) {
+    if outcome is :paid(_) {
+      expect not text.contains("Level {pick.level}: {pick.choice.name} doesn't count")
+    }
   }
 }
 
