@@ -118,6 +118,7 @@ fn details(book: Rulebook, verdicts: [Verdict], pick: Pick) {
 
   if not needs.is_empty() { ui.styled_text([Run { text: "Needs  " }] + needs) }
   if mark_on(verdicts, pick) is some(problem) {
-    ui.text("Doesn't count: it {wording.problem(problem, choice)}.", style: styles.bad)
+    opening = wording.marked_part(problem, choice).map(part => "{part} doesn't") else "Doesn't"
+    ui.text("{opening} count: it {wording.problem(problem, choice)}.", style: styles.bad)
   }
 }

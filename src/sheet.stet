@@ -66,7 +66,11 @@ fn Sheet.warnings(edit self, book: Rulebook, hero: Hero, verdicts: [Verdict]) {
   for Verdict { pick, outcome } in verdicts {
     if outcome is :marked(problem) {
       reason = wording.problem(problem, pick.choice)
-      @paragraph("  ! ", "Level {pick.level}: {pick.choice.name} doesn't count. It {reason}.")
+      prefix = wording.marked_part(problem, pick.choice).map(part => "{part} of ") else ""
+      @paragraph(
+        "  ! ",
+        "Level {pick.level}: {prefix}{pick.choice.name} doesn't count. It {reason}.",
+      )
     }
   }
 }

@@ -28,6 +28,12 @@ pub fn problem(found: Problem, choice: Choice) -> Text {
   }
 }
 
+// What's marked, if it's only a part of the choice, and the rest may still count.
+pub fn marked_part(found: Problem, choice: Choice) -> Text? {
+  if choice.section.has_ranks { return "A rank" }
+  if found is :no_more_ranks { "A repeat" } else { none }
+}
+
 // Lists a choice's bonuses and the points that it grants.
 pub fn effects(choice: Choice, shows_kinds: Bool = true) -> List<Text> {
   var listed = choice.bonuses.map(bonus => {
