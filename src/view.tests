@@ -58,6 +58,20 @@ test "the details of a marked rank don't disown the ranks that count" {
   expect screen.contains("+2 Heart ● ") and screen.contains("A rank doesn't count: it costs 1")
 }
 
+const lantern_coast: [u8] = embed "lantern_coast.json"
+
+// The row of Brawler, under this name, for a hero who no longer qualifies for it.
+fn marked_row(name: Str) -> Text {
+  book = rulebook_file.parse(lantern_coast.replace("Brawler", name))
+  app = App.new(book, hero_with(book, ["", name]))
+  var player = Player { app, session: ui.Session.new((80, 24)) }
+  player.press("m").lines().first_where(line => line.contains("[x]")) else "no row"
+}
+
+test "a long name doesn't push the mark off its row" {
+  expect marked_row("Favored of the Drowned King's Lantern Bearers").contains("! needs Might 2")
+}
+
 test "a page's points, ranks and limits are those of its own level" {
   var player = Player(["Wrecker, Might", "Might", "", "Might"])
   screen = player.press(right)
