@@ -72,6 +72,14 @@ test "a long name doesn't push the mark off its row" {
   expect marked_row("Favored of the Drowned King's Lantern Bearers").contains("! needs Might 2")
 }
 
+test "a marked row shows its mark and the start of its name, however wide that is" {
+  letter = each("W", "灯")
+  name = letter.repeat(1 + 4 * each(0..13))
+  shown = marked_row(name)
+  expect shown.contains("! needs Might 2")
+  expect shown.contains("[x] {letter.repeat(min(name.char_count(), 7))}")
+}
+
 test "a page's points, ranks and limits are those of its own level" {
   var player = Player(["Wrecker, Might", "Might", "", "Might"])
   screen = player.press(right)
