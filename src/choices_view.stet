@@ -9,19 +9,25 @@ import ./rulebook { Choice, Rulebook }
 import ./styles
 import ./wording
 
+// The least room that a row gives to its box and its name.
+const start_width = 20
+
 pub fn show(edit app: App, verdicts: [Verdict]) {
   rows = app.page.rows(app.book)
   ui.panel(title(app, verdicts), width: :fill, padding: (1, 0), () => {
     app.row = ui.list("choices", rows.size, app.row, index => {
       pick = rows[index]
       starts_section = index == 0 or rows[index - 1].choice.section != pick.choice.section
-      var runs = row(app.book, verdicts, pick)
-      if app.page is :later_level(_) {
-        heading: Str = if starts_section { pick.choice.section.title } else { "" }
-        runs.insert(0, Run { text: heading.pad_end(10), style: styles.accent })
-      }
+      ui.row(() => {
+        if app.page is :later_level(_) {
+          heading: Str = if starts_section { pick.choice.section.title } else { "" }
+          ui.label(heading, style: styles.accent, width: :fixed(10))
+        }
 
-      ui.styled_text(runs, wraps: false)
+        ui.with_size(height: :fixed(1), (columns, _) => {
+          ui.styled_text(row(app.book, verdicts, pick, columns), wraps: false)
+        })
+      })
     })
 
     ui.separator()
@@ -50,7 +56,7 @@ fn mark_on(verdicts: [Verdict], pick: Pick) -> Problem? {
   none
 }
 
-fn row(book: Rulebook, verdicts: [Verdict], pick: Pick) -> List<Run> {
+fn row(book: Rulebook, verdicts: [Verdict], pick: Pick, columns: Int) -> List<Run> {
   choice = pick.choice
   taken = verdicts.count(verdict => verdict.pick == pick)
   rank = standing_before(book, verdicts, pick).rank(choice.name)
@@ -62,9 +68,15 @@ fn row(book: Rulebook, verdicts: [Verdict], pick: Pick) -> List<Run> {
 
   (status, style) = status_of(book, verdicts, pick)
   name: Text = if choice.section.has_ranks { "{choice.name} {pips(rank)}" } else { choice.name }
+  var start = unicode.pad_end("{box.pad_start(3)} {name}", start_width)
+
+  // A long name gives way to a mark.
+  if mark_on(verdicts, pick) is not none {
+    start = unicode.truncate(start, max(columns - 1 - unicode.display_width(status), start_width))
+  }
 
   [
-    Run { text: "{box.pad_start(3)} {unicode.pad_end(name, 16)} ", style },
+    Run { text: "{start} ", style },
     Run { text: status, style: if style == styles.bad { style } else { styles.muted } },
   ]
 }
