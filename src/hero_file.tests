@@ -65,3 +65,16 @@ test "a save that was refused doesn't let a later one overwrite another run's he
   mine.save(book, heroes[1])
   expect not mine.is_behind(heroes[1])
 }
+
+test "a save that found the disk full doesn't let a later one overwrite another run's hero" {
+  book = rulebook_file.built_in()
+  heroes = ["Wrecker", "Smuggler"].map(background => hero_with(book, [background]))
+  var mine = HeroFile.new("hero.json"), theirs = HeroFile.new("hero.json")
+  Disk.free_bytes = 0
+  expect mine.save(book, heroes[0]) fails Unusable { .. }
+
+  Disk.free_bytes = 1_000_000
+  theirs.save(book, heroes[0])
+  expect mine.save(book, heroes[1]) fails Unusable { .. }
+  expect HeroFile.open("hero.json", book)?.hero == heroes[0]
+}
