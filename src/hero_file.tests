@@ -78,3 +78,33 @@ test "a save that found the disk full doesn't let a later one overwrite another 
   expect mine.save(book, heroes[1]) fails Unusable { .. }
   expect HeroFile.open("hero.json", book)?.hero == heroes[0]
 }
+
+type DiskState = working | full | failing_to_sync
+data Turn { is_second_run: Bool, hero: u8, disk: DiskState }
+
+test "whichever saves fail, a run replaces its own hero and never another's" (turns: List<Turn>) {
+  book = rulebook_file.built_in()
+  heroes = ["Wrecker", "Smuggler", "Foundling"].map(background => hero_with(book, [background]))
+  var runs = [HeroFile.new("hero.json"), HeroFile.new("hero.json")]
+
+  // The heroes that each run has put in the file since its last good save, with that one.
+  var own = [List<Hero>(), List<Hero>()]
+  for turn in turns.first_items(12) {
+    run = if turn.is_second_run { 1 } else { 0 }
+    hero = heroes[Int(turn.hero) % heroes.size]
+    before = HeroFile.open("hero.json", book)?.hero
+    Disk.free_bytes = if turn.disk is :full { 0 } else { 1_000_000 }
+
+    // A save syncs the new file, puts it in place, and then syncs the folder.
+    Disk.syncs_before_failure = if turn.disk is :failing_to_sync { 1 } else { none }
+    var is_saved = true
+    runs[run].save(book, hero) catch _ { is_saved = false }
+
+    after = HeroFile.open("hero.json", book)?.hero
+    is_anothers = before is some(found) and found != hero and not own[run].has(found)
+    if is_anothers { expect not is_saved and after == before }
+    if not is_anothers and turn.disk is :working { expect is_saved and after == hero }
+    if is_saved { own[run].clear() }
+    if after == hero { own[run].push(hero) }
+  }
+}
