@@ -59,12 +59,18 @@ pub fn HeroFile.save(edit self, book: Rulebook, hero: Hero) {
 
     contents
   }) catch io.Error(e) {
-    // This save may have been written. One that was refused wasn't, so it's never expected.
-    @expected.push_unique(contents)
+    // A save can fail after it was written. If it wasn't, and the same hero turns up in the file
+    // later, that's another run's.
+    if may_hold(@path, contents) { @expected.push_unique(contents) }
     fail Unusable { reason: "{e}" }
   }
 
   (@hero, @expected, @is_in_doubt) = (hero, [contents], false)
+}
+
+fn may_hold(path: Path, contents: [u8]) -> Bool {
+  found = io.read(path) catch e { return e.reason is not :missing }
+  found == contents
 }
 
 fn encode(book: Rulebook, hero: Hero) -> Text {
