@@ -124,6 +124,15 @@ test "Ctrl-C isn't a success, but the last change is saved" with scenarios {
   })
 }
 
+test "the last change is saved before Ctrl-Z suspends the program" with scenarios {
+  scenarios.run(main, autostart: false, () => {
+    run = started("wren.json")
+    run.type_text(" \x1a")
+    scenarios.wait(300ms)
+    expect printed_title() == "A nameless hero, level 1 Wrecker"
+  })
+}
+
 test "after SIGTERM, the terminal is put back and the last change is saved" with scenarios {
   scenarios.run(main, autostart: false, () => {
     run = started("wren.json")
