@@ -87,6 +87,21 @@ test "any one change is saved on the way out" with scenarios {
   })
 }
 
+// Ctrl-C, Ctrl-Z and the keys that open a dialog, alone and together.
+const next_keys: List<Text> = ["\x03", "\x1a", "?", "?\x03", "?\x1a", "n", "n\x1a", "\t\r\x1a"]
+
+test "any one change is saved within a quarter of a second, whatever is pressed next"
+    with scenarios {
+  (keys, title) = single_changes[each(0..single_changes.size)]
+  next = next_keys[each(0..next_keys.size)]
+  scenarios.run(main, autostart: false, () => {
+    write_file("wren.json", wren)
+    started("wren.json").type_text("{keys}{next}")
+    scenarios.wait(300ms)
+    expect printed_title() == title
+  })
+}
+
 test "a hero that's only looked at isn't written again" with scenarios {
   scenarios.run(main, autostart: false, () => {
     write_file("wren.json", wren)
