@@ -57,6 +57,12 @@ fn State.save(edit self) {
 
 // A save that fails is tried again, and its reason stays on the screen until one works.
 fn show(edit state: State) {
+  // No timer runs while Ctrl-Z has the program suspended.
+  ui.intercept_keys(event => {
+    if event is :key(:char('z'), :ctrl) and state.has_unsaved_changes() { state.save() }
+    false
+  })
+
   view.show(edit state.app)
   if state.has_unsaved_changes() and ui.every("save", save_interval) { state.save() }
   if state.save_problem is some(reason) { ui.label(" Not saved: {reason}", style: styles.bad) }
