@@ -130,6 +130,16 @@ pub fn App.drop_selected(edit self) {
 pub fn App.toggle_selected(edit self) {
   claim if (old @page).level() is some(level) { same_below(old self, self, level) }
 
+  // A ticked choice is dropped, and nothing else is lost but a background that's replaced.
+  claim every other in old @hero.picks {
+    if (old self).selected() == other and not other.choice.section.has_ranks {
+      times(@hero.picks, other) == times(old @hero.picks, other) - 1
+    } else {
+      times(@hero.picks, other) >= times(old @hero.picks, other)
+        or (other.choice.section is :background and old @page == :first_level(:background))
+    }
+  }
+
   pick = @selected() else return
   if @hero.picks.has(pick) and not pick.choice.section.has_ranks {
     @drop_selected()
@@ -140,6 +150,8 @@ pub fn App.toggle_selected(edit self) {
 
 pub fn App.add_level(edit self) {
   claim same_below(old self, self, old @hero.level + 1)
+  claim @hero.level == old @hero.level + if old @hero.level == @book.levels.size { 0 } else { 1 }
+  claim @hero.picks == old @hero.picks and @hero.name == old @hero.name
 
   if @hero.level == @book.levels.size {
     @notice = :warning("{@book.title} ends at level {@hero.level}.")
@@ -162,6 +174,8 @@ pub fn App.ask_to_remove_level(edit self) {
 pub fn App.remove_level(edit self) {
   require @hero.level > 1
   claim same_below(old self, self, old @hero.level)
+  claim @hero.level == old @hero.level - 1 and @hero.name == old @hero.name
+  claim @hero.picks == (old @hero.picks).filter(pick => pick.level < old @hero.level)
 
   removed = Page.later_level(@hero.level)
   @change(hero => hero.remove_level())
@@ -192,6 +206,8 @@ pub fn App.ask_for_name(edit self) {
 
 // A blank name leaves the hero nameless.
 pub fn App.accept_name(edit self) {
+  claim @hero.picks == old @hero.picks and @hero.level == old @hero.level
+
   typed = copy unicode.trim(@typed_name)
   name = Line.of(typed)
   if name is none and not typed.is_empty() {

@@ -70,6 +70,9 @@ pub fn review(book: Rulebook, hero: Hero) -> List<Verdict> {
     )
   }
 
+  // What's claimed of `offer` needs this.
+  claim is_in_level_order(result)
+
   // Each price was paid from points that the hero had by then.
   claim every i, verdict in result {
     every currency: Currency {
