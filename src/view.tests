@@ -3,8 +3,8 @@ import random
 import ./helpers { hero_with }
 import ./hero { Hero }
 import ./pick { Pick }
-import ./review { is_met, review }
-import ./rulebook { Currency, Rulebook }
+import ./review { is_met, offer, review }
+import ./rulebook { Choice, Currency, Rulebook }
 import ./rulebook_file
 import ./samples { random_book, random_hero }
 
@@ -159,6 +159,52 @@ test "a choice's needs are ticked by what's above it, and nothing else" (seed: u
   }
 }
 
+fn expect_row(line: Str, app: App, pick: Pick) {
+  Choice { name, section, .. } = pick.choice.value
+  held = app.hero.picks.count(other => other == pick)
+  is_marked = marked(app.verdicts).has(pick)
+  expect line.contains(name) and line.contains(" ! ") == is_marked
+  if held > 0 {
+    expect line.contains(if section.has_ranks { "+{held} {name}" } else { "[x] {name}" })
+  }
+
+  if is_marked or section is :background or (held > 0 and not section.has_ranks) { return }
+
+  match offer(app.book, app.verdicts, pick) {
+    :paid(price) => expect line.contains(" {section.currency.quantity(price)} ")
+    :marked(:cannot_afford(_, price, most)) => expect line.contains(" costs {price}, have {most} ")
+    :marked(:unmet(need)) => expect line.contains(" needs {wording.need(need)} ")
+    :marked(:above_max_rank(most)) => expect line.contains(" rank limit {most} ")
+    :marked(:no_more_ranks) =>
+      expect line.contains(if section.has_ranks { "top rank" } else { "already yours" })
+  }
+}
+
+test "every page shows its marks, and each row its price or what's in its way" (seed: u64) {
+  var rng = random.new(seed)
+  book = random_book(edit rng)
+  hero = random_hero(edit rng, book)
+  var player = Player { app: App.new(book, hero), session: ui.Session.new((100, 30)) }
+  marks = marked(player.app.verdicts)
+  for index, page in pages(hero.level) {
+    screen = player.press(if index == 0 { "" } else { right })
+    lines = screen.lines()
+    rows = page.rows(book)
+    expect lines[0].contains("! {marks.size} marked") == not marks.is_empty()
+    expect lines[1].contains("{short_title(page)}!") == rows.any(pick => marks.has(pick))
+    for at, pick in rows { expect_row(lines[3 + at].cut_text("││").0, player.app, pick) }
+  }
+}
+
+test "each key that takes or drops does so for a tick and for a rank" {
+  (keys, ticks, ranks) =
+    each(("+", 1, 2), ("=", 1, 2), (" ", 0, 2), ("\r", 0, 2), ("-", 0, 0), ("\x7f", 0, 0))
+  var player = Player(["Wrecker, Might"])
+  _ = player.press("{keys}{right}{keys}")
+  expect player.app.hero
+    == hero_with(player.app.book, ["Wrecker,".repeat(ticks) + "Might,".repeat(ranks)])
+}
+
 test "a number opens to show its parts, as they are at the page's level" {
   var player = Player(["Wrecker, Oilskin Coat", "Sharkskin Jack"])
   first = player.press("\t{down.repeat(9)}\r")
@@ -288,6 +334,7 @@ test "undo takes back each change, and returns to where it was made" {
   expect player.press("u").contains("Level 2: 8 ability points left")
   expect player.press("uu").contains("Where do you come from?") and player.app.hero.level == 1
   expect player.press("u").contains("There's nothing to undo.")
+  expect player.press("{down}{down} {right}u").contains("You copied maps")
 }
 
 test "help opens and closes" {
