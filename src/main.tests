@@ -236,6 +236,26 @@ test "another rulebook can be given" with scenarios {
   })
 }
 
+const lantern_coast: [u8] = embed "lantern_coast.json"
+
+// A thorough run damages these two files, to look for a panic.
+test "a copy of the built-in rulebook gives the same sheet" with scenarios {
+  scenarios.run(main, autostart: false, () => {
+    write_file("mine.json", lantern_coast)
+    write_file(
+      "wren.json",
+      """
+        \{"rulebook": "Lantern Coast", "name": "Wren",
+         "levels": [["Harbor Heir", "Might", "Heart", "Parley", "Oilskin Coat", "Boat Hook"],
+                    ["Might", "Brawler"], ["Salvage Rights", "Sharkskin Jack"], ["Breaker"]]}
+        """,
+    )
+    result = run_command("wren.json --print --rules mine.json")
+    expect result.exit_code == 0 and result.stdout.contains("Wren, level 4 Harbor Heir")
+    expect result == run_command("wren.json --print")
+  })
+}
+
 test "it says so if there's no terminal, or nothing to print" with scenarios {
   scenarios.run(main, autostart: false, () => {
     result = run_command("")
