@@ -38,19 +38,22 @@ These hold for every rulebook and every hero, whenever the code doesn't panic.
   dropping one leaves the verdicts, numbers and points of every earlier level as they were, and so
   does adding or removing a level. That each page shows its own level's is only tested.
 - **A choice counts exactly when** it has a rank left, its needs are met and it can be paid for.
-  Counting ranks, and testing one need against the hero, are only tested.
+  Otherwise the reason for its mark is a true one. Counting ranks, testing one need against the
+  hero, and how a mark is shown, are only tested.
 - **A choice can be taken exactly when** it would count, and each choice below it that counts at its
   level could still be paid for without the points that it costs. It then counts, at the price that
-  was offered. That a new background counts is only tested.
+  was offered. If it costs too much, the refusal gives the most that could have been paid. That a
+  new background counts, and that a row shows the offer, are only tested.
 - **Only the largest bonus of each kind counts,** once, and a number is the sum of its parts that
   count. Its bonuses are all those of the choices that count, and no others, and adding one loses no
   part. Its other parts add up to its base, its level's share, its abilities and its ranks. That the
   screen and the sheet show all those parts is only tested.
 - **Points spent plus points left equal points earned,** and no level is ever in debt. The parts of a
   kind of points add up to what's left. Which purse a price or a grant goes to is only tested.
-- **Taking or dropping a choice loses no other,** except that a background replaces the old one, and
-  the verdicts that the wizard holds are always those of the current hero. Which key does what is
-  only tested.
+- **Taking or dropping a choice loses no other,** except that a background replaces the old one.
+  Naming the hero or adding a level loses none, and removing a level loses only its own. The
+  verdicts that the wizard holds are always those of the current hero. Which key does what is only
+  tested.
 - **Any difference from the last saved hero counts as unsaved,** until a save succeeds, and nothing
   but that save writes a file. When it runs, what it writes, and that it doesn't overwrite anyone
   else's change, are only tested.
@@ -60,6 +63,8 @@ These hold for every rulebook and every hero, whenever the code doesn't panic.
   heroes and small random rulebooks.
 - On such rulebooks, a page looks the same without the later levels, a need is ticked only by what's
   above it, and a marked choice adds nothing to the sheet but its warning.
+- On those rulebooks too, each row shows its price or its mark, and a notice names just the choices
+  that were lost or won back.
 - Each kind of change is saved by itself. Saving is also tried with kills, power cuts, a failing disk
   and two runs on one file.
 - The rest of the screen, its keys, undo and reading files have ordinary tests.
