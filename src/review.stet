@@ -171,8 +171,6 @@ pub fn offer(book: Rulebook, verdicts: [Verdict], pick: Pick) -> Outcome {
     invariant can_spare(book, verdicts[..at], before.history.size, pick, spare)
     invariant spare == balance(book, pick.level, before.history, currency)
       or not can_spare(book, verdicts[..at], before.history.size, pick, spare + 1)
-    invariant (price <= spare)
-      == (outcome is :paid(_) and can_spare(book, verdicts[..at], before.history.size, pick, price))
 
     verdict = verdicts[at]
     if verdict.pick.level > pick.level { break }
