@@ -1,22 +1,13 @@
 # Notes
 
 ## Open questions about the spec
-- **May a choice lean on another from the same level?** Yes, but only on one that comes before it:
-  background, abilities, skills, talents, gear, and within each the rulebook's order. That's the
-  order on the screen. So two choices can never hold each other up. But a Whalebone Belt's Might
-  doesn't qualify the hero for a Boat Hook until the next level, even if the belt was bought first.
-- **Do bonuses of one kind stack if one comes through an ability?** Yes. The Drowned Pearl's charm
-  raises Heart, and so Nerve, on top of the Hagstone's charm to Nerve itself.
-- **Does a marked choice still cost points?** No. It stays on its page, but gives nothing and costs
-  nothing until the hero qualifies again.
-- **May a new choice pay its way with the points that it grants?** No. If the choices below it at its
-  level need its price, it's refused, even if its own grant would cover them. The player can drop
-  those, and take them again after it. Only a rulebook other than Lantern Coast can show this.
-- **May a new choice cost the hero another at the same level?** Yes, if it makes a marked choice
-  legal again, which then takes the other's points. A rank of Might can bring back a Boat Hook, and
-  leave too few coins for a Hagstone. The screen says so, and undo takes it back.
-- **Is a hero kept between runs?** The spec doesn't say. Heroes gain levels over many evenings, so
-  one is kept if the player names a file. Without one, Ctrl-C ends the run with no sheet.
+- **Does the row of an item that's been sold say "adds nothing"?** No. The ticket asks it of an owned
+  item's row and its sale's, so it's said only while the item is owned at the end of the page's level.
+  A marked row shows only its mark.
+- **Does an item with no bonuses say "adds nothing" before it's bought?** No, as it doesn't once it's
+  owned. Only a rulebook other than Lantern Coast can show this.
+- **What if a rulebook is edited so that an item that a saved hero sold grants points?** No page
+  offers that sale, so the file is refused and left alone. The alternative is to mark the sale.
 
 ## Rules that must always hold
 1. A choice counts only if it was legal at the level where I took it. Nothing that I gain later
@@ -28,8 +19,23 @@
    marked, and count again when I do.
 6. A sheet never passes off a marked choice as one that counts.
 7. My saved hero is never damaged, or replaced by something that I didn't choose.
+8. Each purchase is sold at most once, for no more than it cost, and once sold it gives me nothing.
+9. Nothing that I sell, find or pay changes an earlier level.
 
 ## Other rules that a player would notice
+- A level is judged and shown in this order: treasure, sales, background, abilities, skills, talents,
+  gear, expenses. Entries go in the order made, and the rest in the rulebook's.
+- A choice may lean on another from its level only if that comes before it. So a Whalebone Belt's
+  Might doesn't qualify the hero for a Boat Hook until the next level, even if it was bought first.
+- Bonuses of one kind stack if one comes through an ability. The Drowned Pearl's charm raises Heart,
+  and so Nerve, on top of the Hagstone's charm to Nerve itself.
+- A marked choice stays on its page, but gives nothing and costs nothing until the hero qualifies.
+- A new choice can't pay its way with the points that it grants. If the choices below it at its level
+  need its price, it's refused. The player can drop those, and take them again after it.
+- A new choice may make a marked one legal again, which then takes the points of another at its
+  level. The screen says so, and undo takes it back.
+- A hero is kept between runs if the player names a file. Without one, Ctrl-C ends the run with no
+  sheet.
 - Each kind of points has its own purse, and what isn't spent carries over to the next level.
 - Talents begin at level 2. Later levels offer everything but backgrounds.
 - A choice that isn't legal can't be taken. Nor can one that needs points already spent at its own
@@ -40,7 +46,26 @@
   left at that choice's turn, which can be more.
 - If a rulebook lowers the limit on ranks at some level, the ranks taken before it still count.
 - A rank's price depends on how many ranks count before it, so an early rank raises later prices.
-- Gear is bought once and always in use. There are no slots and no selling.
+- A mark for a score gives what the hero had at that choice's turn. A refusal gives only the need.
+- Gear is always in use, with no slots, and the hero owns at most one of each item.
+- From level 2, a page offers the sale of each item owned at the end of the level before, unless it
+  grants points. A sale earns half the price, rounded down, and the price stays spent.
+- A sold item gives no bonus and meets no need. Choices at the sale's level or later that needed it
+  are marked, and don't prevent the sale. It can be bought again at full price, even at that level.
+- Treasure and expenses are recorded on the Gear page and on later levels' pages. Each is from 1 to
+  1,000,000 coins, typed as digits alone, with a note of one printable line that isn't blank.
+- Each entry has its own row, even if it equals another. The keys that drop a choice remove it, and
+  Space, Enter and + leave it alone.
+- A new expense is refused if its level can't spare the coins. So is gear that needs the coins of an
+  expense that counts at its level.
+- A sale of an item that isn't owned by then is marked, and so is an expense that can't be paid in
+  full. Sales and entries are marked, saved, undone and removed with their level like other choices.
+- The sheet's Gear lists only what's still owned. Choices by level, and Coins when opened, show each
+  sale and entry that counts. Opened points have one line for a choice's ranks at one level.
+- An owned item's row, and its sale's, say "adds nothing" if it has bonuses and none counts in the
+  numbers beside the page. So does an item that can be bought, if those numbers have a bonus as large
+  for each of its own, of the same kind. An item that grants points never says it.
+- [ and ] go to the first row of the previous and the next section, and stop at the page's ends.
 - Of two equal bonuses of one kind, the earlier counts. There are no penalties.
 - The numbers beside a page are those at the end of that page's level. A need looks only at what
   comes before its choice, so it can be unmet although the number beside it is high enough.
@@ -53,6 +78,6 @@
   saved, and at the end the sheet is printed and the exit code is 1, as for any save that fails.
   Saving goes on if the file is removed, or comes to hold just what would be saved.
 - A hero's file is refused, and left alone, if it's for a rulebook with another title, or names a
-  choice or a level that the pages don't offer.
+  choice, a sale, an entry or a level that the pages don't offer.
 - A rulebook is refused if it has an unknown field, a name that's used twice or refers to nothing,
   or an amount outside 0 to 1,000,000.
