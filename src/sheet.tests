@@ -25,13 +25,13 @@ test "a whole sheet" {
       Heart                0
 
     IN DANGER
-      Health              12   Base 6 + Level 4 + Might 2 + Heart 0
+      Health              12   Base 6 + From levels 4 + Might 2 + Heart 0
       Guard               15   Base 10 + Grace 2 + Armor Drill 1 (training) +
                                Sharkskin Jack 2 (armor)
                                Oilskin Coat 1 (armor) doesn't stack
       Strike               4   Might 2 + Boat Hook 2 (weapon)
       Aim                  2   Grace 2
-      Nerve                2   Level 2 + Heart 0
+      Nerve                2   From levels 2 + Heart 0
 
     SKILLS
       Climbing             6   Might 2 + Ranks 2 + Wrecker 1 (training) +

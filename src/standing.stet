@@ -55,7 +55,7 @@ pub fn Standing.number(self, stat: Stat) -> Number {
 
   var number = Number.new()
   if stat.base > 0 { number.add("Base", stat.base) }
-  if stat.per_level > 0 { number.add("Level", @level * stat.per_level) }
+  if stat.per_level > 0 { number.add("From levels", @level * stat.per_level) }
 
   scores = stat.adds.map(name => @ability_score(name))
   for at, name in stat.adds {
