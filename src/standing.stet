@@ -161,15 +161,24 @@ pub fn Standing.ledger(self, currency: Currency) -> Number {
   }
 
   spec from_levels = ledger.total
+  var granted = 0, paid = 0
   for index, verdict in @history {
-    invariant ledger.total
+    invariant granted >= 0 and paid >= 0
+    invariant index < @history.size or (granted == 0 and paid == 0)
+    invariant ledger.total + granted - paid
       == from_levels
         + @history[..index].sum(each => Int(each.grant(currency)))
         - @history[..index].sum(each => Int(each.cost(currency)))
 
+    granted += verdict.grant(currency)
+    paid += verdict.cost(currency)
+
+    // A choice's ranks at one level share a part.
+    if @history.get(index + 1) is some(next) and next.pick == verdict.pick { continue }
     source = "{verdict.pick.choice.name}, level {verdict.pick.level}"
-    if verdict.grant(currency) > 0 { ledger.add(source, verdict.grant(currency)) }
-    if verdict.cost(currency) > 0 { ledger.add(source, 0 - Int(verdict.cost(currency))) }
+    if granted > 0 { ledger.add(source, granted) }
+    if paid > 0 { ledger.add(source, 0 - paid) }
+    (granted, paid) = (0, 0)
   }
 
   ledger

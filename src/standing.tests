@@ -44,3 +44,16 @@ test "points carry over, and a marked pick neither costs nor grants any" {
   expect standing.left(:talent) == 1 and standing.left(:ability) == 8
   expect standing.ledger(:coin).parts.map(part => part.amount) == [30, 15, -6, -16]
 }
+
+test "a choice's ranks at one level are one part of the points, without those that are marked" {
+  book = rulebook_file.built_in()
+  history = [
+    verdict(book, 1, "Might", :paid(1)),
+    verdict(book, 1, "Wits", :paid(1)),
+    verdict(book, 1, "Wits", :paid(1)),
+    verdict(book, 2, "Wits", :paid(2)),
+    verdict(book, 2, "Wits", :marked(:above_max_rank(3))),
+  ]
+  expect listed(Standing { book, level: 2, history }.ledger(:ability))[2..]
+    == [("Might, level 1", -1, true), ("Wits, level 1", -2, true), ("Wits, level 2", -2, true)]
+}

@@ -240,7 +240,7 @@ fn dialog_rows(screen: Str) -> List<List<Text>> {
   groups
 }
 
-// This hero spends every skill point, so by level 8 they have 27 parts.
+// This hero spends every skill point, so by level 8 they have 22 parts.
 const scholar: List<Text> = [
   "Wrecker, Might, Climbing, Climbing, Sailing, Sailing, Sneaking, Sneaking, Oilskin Coat",
   "Parley, Parley, Sharkskin Jack",
@@ -286,7 +286,7 @@ test "parts that don't fit can be paged through, with the total in view" {
   all = dialog_rows(tall.press(""))[1]
   top = dialog_rows(player.press(""))
   bottom = dialog_rows(player.press(page_down))
-  expect all.size == 27 and top[1].size + bottom[1].size >= all.size
+  expect all.size == 22 and top[1].size + bottom[1].size >= all.size
   expect top[1] == all.first_items(top[1].size) and bottom[1] == all.last_items(bottom[1].size)
   for groups in [top, bottom] {
     expect groups[0] == ["23 spent + 0 left = 23 earned"]
