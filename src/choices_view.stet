@@ -18,15 +18,12 @@ pub fn show(edit app: App, verdicts: [Verdict]) {
     app.row = ui.list("choices", rows.size, app.row, index => {
       pick = rows[index]
       starts_section = index == 0 or rows[index - 1].choice.section != pick.choice.section
-      ui.row(() => {
-        if app.page is :later_level(_) {
-          heading: Str = if starts_section { pick.choice.section.title } else { "" }
-          ui.label(heading, style: styles.accent, width: :fixed(10))
-        }
+      if starts_section and app.page is :later_level(_) {
+        ui.label(pick.choice.section.title, style: styles.accent)
+      }
 
-        ui.with_size(height: :fixed(1), (columns, _) => {
-          ui.styled_text(row(app.book, verdicts, pick, columns), wraps: false)
-        })
+      ui.with_size(height: :fixed(1), (columns, _) => {
+        ui.styled_text(row(app.book, verdicts, pick, columns), wraps: false)
       })
     })
 

@@ -180,11 +180,15 @@ fn expect_row(line: Str, app: App, pick: Pick) {
   }
 }
 
+fn is_heading(line: Str) -> Bool {
+  ["Abilities", "Skills", "Talents", "Gear"].any(title => line.starts_with("│ {title} "))
+}
+
 test "every page shows its marks, and each row its price or what's in its way" (seed: u64) {
   var rng = random.new(seed)
   book = random_book(edit rng)
   hero = random_hero(edit rng, book)
-  var player = Player { app: App.new(book, hero), session: ui.Session.new((100, 30)) }
+  var player = Player { app: App.new(book, hero), session: ui.Session.new((100, 60)) }
   marks = marked(player.app.verdicts)
   for index, page in pages(hero.level) {
     screen = player.press(if index == 0 { "" } else { right })
@@ -192,7 +196,8 @@ test "every page shows its marks, and each row its price or what's in its way" (
     rows = page.rows(book)
     expect lines[0].contains("! {marks.size} marked") == not marks.is_empty()
     expect lines[1].contains("{short_title(page)}!") == rows.any(pick => marks.has(pick))
-    for at, pick in rows { expect_row(lines[3 + at].cut_text("││").0, player.app, pick) }
+    shown = lines[3..].map(line => line.cut_text("││").0).filter(line => not is_heading(line))
+    for at, pick in rows { expect_row(shown[at], player.app, pick) }
   }
 }
 
@@ -304,6 +309,13 @@ test "each new level adds a page, up to the rulebook's last" {
   last = player.press("lllllll")
   expect last.contains("L2  L3  L4  L5  L6  L7  L8  Sheet")
   expect last.contains("Lantern Coast ends at level 8.")
+}
+
+test "a later level's page has a heading above each section" {
+  var player = Player(["Wrecker"])
+  lines = player.press("l").lines()
+  expect lines[3].starts_with("│ Abilities ") and lines[4].contains("Might")
+  expect lines[8].starts_with("│ Skills ") and lines[9].contains("Climbing")
 }
 
 test "a level is removed only after y, and the first never is" {
