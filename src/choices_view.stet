@@ -81,7 +81,10 @@ fn row(book: Rulebook, verdicts: [Verdict], pick: Pick, columns: Int) -> List<Ru
 // A few words on the pick's price or on what stands in its way, and the style of its row.
 fn status_of(book: Rulebook, verdicts: [Verdict], pick: Pick) -> (Text, Style) {
   choice = pick.choice
-  if mark_on(verdicts, pick) is some(problem) { return ("! {brief(problem, choice)}", styles.bad) }
+  if mark_on(verdicts, pick) is some(problem) {
+    return ("! {brief(problem, choice)}{wording.had(problem)}", styles.bad)
+  }
+
   is_taken = verdicts.any(verdict => verdict.pick == pick)
   if choice.section is :background or (is_taken and not choice.section.has_ranks) {
     gifts = wording.effects(choice, shows_kinds: false).join(", ")
@@ -103,7 +106,7 @@ fn brief(problem: Problem, choice: Choice) -> Text {
   match problem {
     :no_more_ranks => if choice.section.has_ranks { "top rank" } else { "already yours" }
     :above_max_rank(most) => "rank limit {most}"
-    :unmet(need) => "needs {wording.need(need)}"
+    :unmet(need, _) => "needs {wording.need(need)}"
     :cannot_afford(_, price, left) => "costs {price}, have {left}"
   }
 }
@@ -128,6 +131,9 @@ fn details(book: Rulebook, verdicts: [Verdict], pick: Pick) {
   if not needs.is_empty() { ui.styled_text([Run { text: "Needs  " }] + needs) }
   if mark_on(verdicts, pick) is some(problem) {
     opening = wording.marked_part(problem, choice).map(part => "{part} doesn't") else "Doesn't"
-    ui.text("{opening} count: it {wording.problem(problem, choice)}.", style: styles.bad)
+    ui.text(
+      "{opening} count: it {wording.problem(problem, choice)}{wording.had(problem)}.",
+      style: styles.bad,
+    )
   }
 }

@@ -12,7 +12,7 @@ pub fn Pick.comes_before(self, other: Pick) -> Bool {
 pub type Problem =
   | no_more_ranks
   | above_max_rank(Amount)
-  | unmet(Need)
+  | unmet(need: Need, had: Int?)  // `had` is the hero's score, if that's what was needed.
   | cannot_afford(currency: Currency, price: Amount, left: Int)
 
 pub type Outcome = paid(Amount) | marked(Problem)

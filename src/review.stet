@@ -30,7 +30,9 @@ spec fn is_true_of(problem: Problem, standing: Standing, choice: Choice) -> Bool
     :above_max_rank(most) => choice.section.has_ranks
       and most == standing.book.levels[standing.level - 1].max_rank
       and rank >= most
-    :unmet(need) => choice.needs.has(need) and not is_met(need, standing)
+    :unmet(need, had) => choice.needs.has(need)
+      and not is_met(need, standing)
+      and if need is :score(name, _) { had == standing.score(name) } else { had is none }
     :cannot_afford(currency, price, left) => currency == choice.section.currency
       and choice.prices.get(rank) == price
       and left == balance(standing.book, standing.level, standing.history, currency)
@@ -49,7 +51,8 @@ pub fn judge(standing: Standing, choice: Choice) -> Outcome {
   max_rank = standing.book.levels[standing.level - 1].max_rank
   if choice.section.has_ranks and rank >= max_rank { return :marked(:above_max_rank(max_rank)) }
   if choice.needs.first_where(need => not is_met(need, standing)) is some(need) {
-    return :marked(:unmet(need))
+    had: Int? = if need is :score(name, _) { standing.score(name) } else { none }
+    return :marked(:unmet(need, had))
   }
 
   currency = choice.section.currency

@@ -18,7 +18,7 @@ fn offered(levels: [Str], level: Level, name: Str) -> Outcome {
 }
 
 test "a later gain doesn't make an earlier pick legal" {
-  expect marks(["Might", "Brawler", "Might"]) == [(2, "Brawler", :unmet(:score("Might", 2)))]
+  expect marks(["Might", "Brawler", "Might"]) == [(2, "Brawler", :unmet(:score("Might", 2), 1))]
   expect marks(["Might", "Brawler, Might"]).is_empty()
 }
 
@@ -34,7 +34,7 @@ test "gear helps a talent only from the next level" {
 
 test "a pick can't meet its own need" {
   expect marks(["Grace, Sneaking, Sneaking", "Fog Step"])
-    == [(2, "Fog Step", :unmet(:score("Sneaking", 5)))]
+    == [(2, "Fog Step", :unmet(:score("Sneaking", 5), 3))]
 }
 
 test "bonuses that don't stack don't meet a need together" {
@@ -49,15 +49,15 @@ test "a mark spreads to the picks that depend on it" {
   later = ["Armor Drill", "", "Might, Might, Crabshell Plate"]
   expect marks(["Wrecker, Might"] + later).is_empty()
   expect marks(["Smuggler, Might"] + later) == [
-    (2, "Armor Drill", :unmet(:score("Might", 2))),
-    (4, "Crabshell Plate", :unmet(:has("Armor Drill"))),
+    (2, "Armor Drill", :unmet(:score("Might", 2), 1)),
+    (4, "Crabshell Plate", :unmet(:has("Armor Drill"), none)),
   ]
 }
 
 test "ranks are limited by level, and a talent is taken once" {
   expect marks(["Wits, Wits, Wits", "", "Wits", "Wits"]) == [(3, "Wits", :above_max_rank(3))]
   expect marks(["", "Sea Legs", "Sea Legs"]) == [(3, "Sea Legs", :no_more_ranks)]
-  expect marks(["", "Whalebone Belt"]) == [(2, "Whalebone Belt", :unmet(:level(3)))]
+  expect marks(["", "Whalebone Belt"]) == [(2, "Whalebone Belt", :unmet(:level(3), none))]
 }
 
 test "a new pick can't take points from its own level, but can from a later one" {

@@ -65,7 +65,7 @@ fn Sheet.warnings(edit self, book: Rulebook, hero: Hero, verdicts: [Verdict]) {
   if lacks_background { @paragraph("  ! ", "No background has been chosen.") }
   for Verdict { pick, outcome } in verdicts {
     if outcome is :marked(problem) {
-      reason = wording.problem(problem, pick.choice)
+      reason = wording.problem(problem, pick.choice) + wording.had(problem)
       prefix = wording.marked_part(problem, pick.choice).map(part => "{part} of ") else ""
       @paragraph(
         "  ! ",

@@ -66,7 +66,9 @@ test "a whole sheet" {
 
 test "a marked choice is listed as a warning, and nowhere else" {
   text = sheet_of(["Smuggler, Might", "Brawler"])
-  expect text.contains("NOT READY TO PLAY\n  ! Level 2: Brawler doesn't count. It needs Might 2.\n")
+  expect text.contains(
+    "NOT READY TO PLAY\n  ! Level 2: Brawler doesn't count. It needs Might 2, had 1.\n"
+  )
   expect text.count("Brawler") == 1
 }
 

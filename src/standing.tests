@@ -11,9 +11,9 @@ fn sample_history(book: Rulebook) -> List<Verdict> {
     verdict(book, 1, "Smuggler", :paid(0)),
     verdict(book, 1, "Grace", :paid(1)),
     verdict(book, 1, "Oilskin Coat", :paid(6)),
-    verdict(book, 2, "Salvage Rights", :marked(:unmet(:score("Parley", 3)))),
+    verdict(book, 2, "Salvage Rights", :marked(:unmet(:score("Parley", 3), 0))),
     verdict(book, 2, "Sharkskin Jack", :paid(16)),
-    verdict(book, 2, "Crabshell Plate", :marked(:unmet(:has("Armor Drill")))),
+    verdict(book, 2, "Crabshell Plate", :marked(:unmet(:has("Armor Drill"), none))),
   ]
 }
 

@@ -47,8 +47,8 @@ test "a mark shows in the header, on its page's tab and on its row" {
   changed = player.press("{down} ")
   expect changed.contains("! 1 marked") and changed.contains("Gear!")
   gear = player.press("{right}{right}{right}{down}")
-  expect gear.contains("[x] Boat Hook        ! needs Might 2")
-  expect gear.contains("Doesn't count: it needs Might 2.")
+  expect gear.contains("[x] Boat Hook        ! needs Might 2, had 1 ")
+  expect gear.contains("Doesn't count: it needs Might 2, had 1.")
   expect not player.press("{left}{left}+").contains("!")
 }
 
@@ -68,15 +68,22 @@ fn marked_row(name: Str) -> Text {
   player.press("m").lines().first_where(line => line.contains("[x]")) else "no row"
 }
 
+test "a mark for a score gives what the hero had at its turn, and not at the end of the level" {
+  var player = Player(["Might", "", "Whalebone Belt, Brawler"])
+  screen = player.press("m")
+  expect screen.contains("! needs Might 2, had 1") and screen.contains("│ Might            2")
+}
+
 test "a long name doesn't push the mark off its row" {
-  expect marked_row("Favored of the Drowned King's Lantern Bearers").contains("! needs Might 2")
+  expect marked_row("Favored of the Drowned King's Lantern Bearers")
+    .contains("! needs Might 2, had 0")
 }
 
 test "a marked row shows its mark and the start of its name, however wide that is" {
   letter = each("W", "灯")
   name = letter.repeat(1 + 4 * each(0..13))
   shown = marked_row(name)
-  expect shown.contains("! needs Might 2")
+  expect shown.contains("! needs Might 2, had 0")
   expect shown.contains("[x] {letter.repeat(min(name.char_count(), 7))}")
 }
 
@@ -173,7 +180,7 @@ fn expect_row(line: Str, app: App, pick: Pick) {
   match offer(app.book, app.verdicts, pick) {
     :paid(price) => expect line.contains(" {section.currency.quantity(price)} ")
     :marked(:cannot_afford(_, price, most)) => expect line.contains(" costs {price}, have {most} ")
-    :marked(:unmet(need)) => expect line.contains(" needs {wording.need(need)} ")
+    :marked(:unmet(need, _)) => expect line.contains(" needs {wording.need(need)} ")
     :marked(:above_max_rank(most)) => expect line.contains(" rank limit {most} ")
     :marked(:no_more_ranks) =>
       expect line.contains(if section.has_ranks { "top rank" } else { "already yours" })

@@ -23,9 +23,14 @@ pub fn problem(found: Problem, choice: Choice) -> Text {
       "is already taken"
     }
     :above_max_rank(most) => "stops at rank {most} at this level"
-    :unmet(wanted) => "needs {need(wanted)}"
+    :unmet(wanted, _) => "needs {need(wanted)}"
     :cannot_afford(currency, price, left) => "costs {currency.quantity(price)}, with {left} left"
   }
+}
+
+// A mark for a score ends with what the hero had, since the number beside the page may be higher.
+pub fn had(found: Problem) -> Text {
+  if found is :unmet(_, some(score)) { ", had {score}" } else { "" }
 }
 
 // What's marked, if it's only a part of the choice, and the rest may still count.
