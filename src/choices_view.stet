@@ -9,7 +9,7 @@ import ./rulebook { Choice, Rulebook }
 import ./styles
 import ./wording
 
-// The least room that a row gives to its box and its name.
+// The room that a row gives to its box and its name, so that the words after them line up.
 const start_width = 20
 
 pub fn show(edit app: App, verdicts: [Verdict]) {
@@ -63,14 +63,14 @@ fn row(book: Rulebook, verdicts: [Verdict], pick: Pick, columns: Int) -> List<Ru
     if taken > 0 { "[x]" } else { "[ ]" }
   }
 
-  (status, style) = status_of(book, verdicts, pick)
   name: Text = if choice.section.has_ranks { "{choice.name} {pips(rank)}" } else { choice.name }
-  var start = unicode.pad_end("{box.pad_start(3)} {name}", start_width)
+  label = "{box.pad_start(3)} {name}"
+  (status, style) = status_of(book, verdicts, pick, columns - 1 - unicode.display_width(label))
 
-  // A long name gives way to a mark.
-  if mark_on(verdicts, pick) is not none {
-    start = unicode.truncate(start, max(columns - 1 - unicode.display_width(status), start_width))
-  }
+  // The padding gives way to a long status, and a long name gives way to a mark.
+  room = columns - 1 - unicode.display_width(status)
+  var start = unicode.pad_end(label, room.clamp(0, start_width))
+  if mark_on(verdicts, pick) is not none { start = unicode.truncate(start, max(room, start_width)) }
 
   [
     Run { text: "{start} ", style },
@@ -79,7 +79,7 @@ fn row(book: Rulebook, verdicts: [Verdict], pick: Pick, columns: Int) -> List<Ru
 }
 
 // A few words on the pick's price or on what stands in its way, and the style of its row.
-fn status_of(book: Rulebook, verdicts: [Verdict], pick: Pick) -> (Text, Style) {
+fn status_of(book: Rulebook, verdicts: [Verdict], pick: Pick, room: Int) -> (Text, Style) {
   choice = pick.choice
   if mark_on(verdicts, pick) is some(problem) {
     return ("! {brief(problem, choice)}{wording.had(problem)}", styles.bad)
@@ -87,8 +87,7 @@ fn status_of(book: Rulebook, verdicts: [Verdict], pick: Pick) -> (Text, Style) {
 
   is_taken = verdicts.any(verdict => verdict.pick == pick)
   if choice.section is :background or (is_taken and not choice.section.has_ranks) {
-    gifts = wording.effects(choice, shows_kinds: false).join(", ")
-    return (gifts, if is_taken { styles.good } else { styles.plain })
+    return (gifts(choice, room), if is_taken { styles.good } else { styles.plain })
   }
 
   match offer(book, verdicts, pick) {
@@ -96,6 +95,13 @@ fn status_of(book: Rulebook, verdicts: [Verdict], pick: Pick) -> (Text, Style) {
       (choice.section.currency.quantity(price), if is_taken { styles.good } else { styles.plain })
     :marked(problem) => (brief(problem, choice), if is_taken { styles.good } else { styles.muted })
   }
+}
+
+// What the choice gives, in fewer words if there's no room for them all.
+fn gifts(choice: Choice, room: Int) -> Text {
+  listed = wording.effects(choice, shows_kinds: false).join(", ")
+  if unicode.display_width(listed) <= room { return listed }
+  wording.effects(choice, shows_kinds: false, shows_units: false).join(", ")
 }
 
 fn pips(rank: Size) -> Text {

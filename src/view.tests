@@ -36,6 +36,14 @@ test "a hero is built page by page, and ends on the sheet" {
   expect player.press(right).contains("Strike               5   Might 3 + Boat Hook 2 (weapon)")
 }
 
+test "every background's row fits at 80 columns" {
+  var player = Player([""])
+  screen = player.press("")
+  expect screen.contains("[ ] Foundling    +1 Nerve, +1 Tide Lore, +1 ability ")
+  expect screen.contains("[ ] Chart Clerk      +1 Wits, +2 skill points ")
+  expect not screen.contains("…")
+}
+
 test "a refusal is shown until the next key" {
   var player = Player([""])
   expect player.press("{right}++++").contains("Might stops at rank 3 at this level.")

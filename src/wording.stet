@@ -40,7 +40,7 @@ pub fn marked_part(found: Problem, choice: Choice) -> Text? {
 }
 
 // Lists a choice's bonuses and the points that it grants.
-pub fn effects(choice: Choice, shows_kinds: Bool = true) -> List<Text> {
+pub fn effects(choice: Choice, shows_kinds: Bool = true, shows_units: Bool = true) -> List<Text> {
   var listed = choice.bonuses.map(bonus => {
     if shows_kinds {
       "+{bonus.amount} {bonus.to} ({bonus.kind})"
@@ -51,7 +51,9 @@ pub fn effects(choice: Choice, shows_kinds: Bool = true) -> List<Text> {
 
   for currency in Currency.all {
     grant = choice.grants.of(currency)
-    if grant > 0 { listed.push("+{currency.quantity(grant)}") }
+    if grant == 0 { continue }
+    is_whole = shows_units or currency is :coin
+    listed.push(if is_whole { "+{currency.quantity(grant)}" } else { "+{grant} {currency.name}" })
   }
 
   listed
