@@ -86,7 +86,7 @@ pub fn App.take_selected(edit self) {
     match offer(@book, old @verdicts, pick) {
       :marked(_) => @hero == old @hero
       :paid(price) => @hero.picks.has(pick)
-        and (pick.choice.section is :background
+        and (pick.is_background()
           or (@hero.picks.size == old @hero.picks.size + 1
             and @verdicts.has(Verdict { pick, outcome: :paid(price) })))
     }
@@ -94,19 +94,19 @@ pub fn App.take_selected(edit self) {
 
   claim every other in old @hero.picks {
     times(@hero.picks, other) >= times(old @hero.picks, other)
-      or (other.choice.section is :background and old @page == :first_level(:background))
+      or (other.is_background() and old @page == :first_level(:background))
   }
 
   pick = @selected() else return
   if offer(@book, @verdicts, pick) is :marked(problem) {
-    @notice = :warning("{pick.choice.name} {wording.problem(problem, pick.choice)}.")
+    @notice = :warning("{pick.name()} {wording.problem(problem, pick)}.")
     return
   }
 
   spec before = @hero
   @change(hero => hero.add_pick(pick))
   proof {
-    if pick.choice.section is not :background { offers_are_honored(@book, before, @hero, pick) }
+    if not pick.is_background() { offers_are_honored(@book, before, @hero, pick) }
   }
 }
 
@@ -119,7 +119,7 @@ pub fn App.drop_selected(edit self) {
 
   pick = @selected() else return
   if not @hero.picks.has(pick) {
-    @notice = :warning("{pick.choice.name} wasn't taken on this page.")
+    @notice = :warning("{pick.name()} wasn't taken on this page.")
     return
   }
 
@@ -132,20 +132,16 @@ pub fn App.toggle_selected(edit self) {
 
   // A ticked choice is dropped, and nothing else is lost but a background that's replaced.
   claim every other in old @hero.picks {
-    if (old self).selected() == other and not other.choice.section.has_ranks {
+    if (old self).selected() == other and not other.has_ranks() {
       times(@hero.picks, other) == times(old @hero.picks, other) - 1
     } else {
       times(@hero.picks, other) >= times(old @hero.picks, other)
-        or (other.choice.section is :background and old @page == :first_level(:background))
+        or (other.is_background() and old @page == :first_level(:background))
     }
   }
 
   pick = @selected() else return
-  if @hero.picks.has(pick) and not pick.choice.section.has_ranks {
-    @drop_selected()
-  } else {
-    @take_selected()
-  }
+  if @hero.picks.has(pick) and not pick.has_ranks() { @drop_selected() } else { @take_selected() }
 }
 
 pub fn App.add_level(edit self) {
@@ -266,5 +262,5 @@ fn difference(more: [Pick], fewer: [Pick]) -> List<Pick> {
 }
 
 fn listed(picks: [Pick]) -> Text {
-  picks.map(pick => "{pick.choice.name} (level {pick.level})").join(", ")
+  picks.map(pick => "{pick.name()} (level {pick.level})").join(", ")
 }

@@ -11,7 +11,7 @@ fn app_with(levels: [Str]) -> App {
 
 fn App.select(edit self, page: Page, name: Str) {
   @page = page
-  @row = page.rows(@book).find_where(pick => pick.choice.name == name) else panic("no {name}")
+  @row = page.rows(@book).find_where(pick => pick.name() == name) else panic("no {name}")
 }
 
 test "the pages run from the background to the sheet, with one for each later level" {
@@ -72,7 +72,7 @@ test "whatever is taken or dropped, a new pick counts and the sheet warns of eve
   for _ in 0..40 {
     page = try rng.choice(pages(app.hero.level)[1..7])
     pick = try rng.choice(page.rows(app.book))
-    app.select(page, pick.choice.name)
+    app.select(page, pick.name())
     before = app.hero
     if rng.below(3) == 0 { app.drop_selected() } else { app.take_selected() }
     if app.hero.picks.size > before.picks.size { expect not marked(app.verdicts).has(pick) }
@@ -92,7 +92,7 @@ test "for any rulebook, a new pick takes nothing from its own level, and can be 
   offered = pages(app.hero.level)[1..].flat_map(page => page.rows(book))
   for _ in 0..20 {
     pick = offered[rng.below(offered.size)]
-    app.select(try page_of(pick), pick.choice.name)
+    app.select(try page_of(pick), pick.name())
     before = app.verdicts
     app.take_selected()
     if app.verdicts == before { continue }
@@ -123,7 +123,7 @@ test "for any rulebook, a notice names just the picks that were lost, or else wo
   for _ in 0..20 {
     is_drop = rng.below(2) == 0
     pick = rng.choice(if is_drop { app.hero.picks } else { offered }) else continue
-    app.select(try page_of(pick), pick.choice.name)
+    app.select(try page_of(pick), pick.name())
     app.notice = :quiet
     before = app.verdicts
     if is_drop { app.drop_selected() } else { app.take_selected() }

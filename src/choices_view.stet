@@ -6,6 +6,7 @@ import ./app { App }
 import ./pick { Pick, Problem, Verdict }
 import ./review { is_met, offer, standing_at, standing_before }
 import ./rulebook { Choice, Rulebook }
+import ./standing { Standing }
 import ./styles
 import ./wording
 
@@ -17,9 +18,9 @@ pub fn show(edit app: App, verdicts: [Verdict]) {
   ui.panel(title(app, verdicts), width: :fill, padding: (1, 0), () => {
     app.row = ui.list("choices", rows.size, app.row, index => {
       pick = rows[index]
-      starts_section = index == 0 or rows[index - 1].choice.section != pick.choice.section
+      starts_section = index == 0 or rows[index - 1].section_title() != pick.section_title()
       if starts_section and app.page is :later_level(_) {
-        ui.label(pick.choice.section.title, style: styles.accent)
+        ui.label(pick.section_title(), style: styles.accent)
       }
 
       ui.with_size(height: :fixed(1), (columns, _) => {
@@ -38,8 +39,8 @@ pub fn show(edit app: App, verdicts: [Verdict]) {
 
 fn title(app: App, verdicts: [Verdict]) -> Text {
   pick = app.selected() else return app.page.title()
-  if pick.choice.section is :background { return "Where do you come from?" }
-  currency = pick.choice.section.currency
+  if pick.is_background() { return "Where do you come from?" }
+  currency = pick.currency()
   left = standing_at(app.book, verdicts, pick.level).left(currency)
   "{app.page.title()}: {currency.quantity(left)} left"
 }
@@ -53,18 +54,22 @@ fn mark_on(verdicts: [Verdict], pick: Pick) -> Problem? {
   none
 }
 
-fn row(book: Rulebook, verdicts: [Verdict], pick: Pick, columns: Int) -> List<Run> {
-  choice = pick.choice
+// A row's box and name.
+fn label_of(book: Rulebook, verdicts: [Verdict], pick: Pick) -> Text {
   taken = verdicts.count(verdict => verdict.pick == pick)
-  rank = standing_before(book, verdicts, pick).rank(choice.name)
-  box: Text = if choice.section.has_ranks {
-    if taken > 0 { "+{taken}" } else { "" }
-  } else {
-    if taken > 0 { "[x]" } else { "[ ]" }
+  tick: Str = if taken > 0 { "[x]" } else { "[ ]" }
+  match pick.action {
+    :choice(choice) if choice.section.has_ranks => {
+      box: Text = if taken > 0 { "+{taken}" } else { "" }
+      rank = standing_before(book, verdicts, pick).rank(choice.name)
+      "{box.pad_start(3)} {choice.name} {pips(rank)}"
+    }
+    :choice(choice) => "{tick} {choice.name}"
   }
+}
 
-  name: Text = if choice.section.has_ranks { "{choice.name} {pips(rank)}" } else { choice.name }
-  label = "{box.pad_start(3)} {name}"
+fn row(book: Rulebook, verdicts: [Verdict], pick: Pick, columns: Int) -> List<Run> {
+  label = label_of(book, verdicts, pick)
   (status, style) = status_of(book, verdicts, pick, columns - 1 - unicode.display_width(label))
 
   // The padding gives way to a long status, and a long name gives way to a mark.
@@ -80,20 +85,19 @@ fn row(book: Rulebook, verdicts: [Verdict], pick: Pick, columns: Int) -> List<Ru
 
 // A few words on the pick's price or on what stands in its way, and the style of its row.
 fn status_of(book: Rulebook, verdicts: [Verdict], pick: Pick, room: Int) -> (Text, Style) {
-  choice = pick.choice
   if mark_on(verdicts, pick) is some(problem) {
-    return ("! {brief(problem, choice)}{wording.had(problem)}", styles.bad)
+    return ("! {brief(problem, pick)}{wording.had(problem)}", styles.bad)
   }
 
   is_taken = verdicts.any(verdict => verdict.pick == pick)
-  if choice.section is :background or (is_taken and not choice.section.has_ranks) {
-    return (gifts(choice, room), if is_taken { styles.good } else { styles.plain })
-  }
-
-  match offer(book, verdicts, pick) {
-    :paid(price) =>
-      (choice.section.currency.quantity(price), if is_taken { styles.good } else { styles.plain })
-    :marked(problem) => (brief(problem, choice), if is_taken { styles.good } else { styles.muted })
+  style = if is_taken { styles.good } else { styles.plain }
+  match pick.action {
+    :choice(choice) if pick.is_background() or (is_taken and not pick.has_ranks()) =>
+      (gifts(choice, room), style)
+    :choice(_) => match offer(book, verdicts, pick) {
+      :paid(price) => (pick.currency().quantity(price), style)
+      :marked(problem) => (brief(problem, pick), if is_taken { style } else { styles.muted })
+    }
   }
 }
 
@@ -108,9 +112,9 @@ fn pips(rank: Size) -> Text {
   if rank <= 5 { "●".repeat(rank) } else { "●×{rank}" }
 }
 
-fn brief(problem: Problem, choice: Choice) -> Text {
+fn brief(problem: Problem, pick: Pick) -> Text {
   match problem {
-    :no_more_ranks => if choice.section.has_ranks { "top rank" } else { "already yours" }
+    :no_more_ranks => if pick.has_ranks() { "top rank" } else { "already yours" }
     :above_max_rank(most) => "rank limit {most}"
     :unmet(need, _) => "needs {wording.need(need)}"
     :cannot_afford(_, price, left) => "costs {price}, have {left}"
@@ -118,11 +122,21 @@ fn brief(problem: Problem, choice: Choice) -> Text {
 }
 
 fn details(book: Rulebook, verdicts: [Verdict], pick: Pick) {
-  choice = pick.choice
-  standing = standing_before(book, verdicts, pick)
+  match pick.action {
+    :choice(choice) => choice_details(standing_before(book, verdicts, pick), choice)
+  }
+
+  if mark_on(verdicts, pick) is some(problem) {
+    opening = wording.marked_part(problem, pick).map(part => "{part} doesn't") else "Doesn't"
+    reason = wording.problem(problem, pick) + wording.had(problem)
+    ui.text("{opening} count: it {reason}.", style: styles.bad)
+  }
+}
+
+fn choice_details(standing: Standing, choice: Choice) {
   ui.label(choice.about, style: Style { italic: true })
   if choice.section.has_ranks {
-    most = min(book.levels[pick.level - 1].max_rank, choice.prices.size)
+    most = min(standing.book.levels[standing.level - 1].max_rank, choice.prices.size)
     ui.label("Rank {standing.rank(choice.name)}, of at most {most} at this level")
   } else {
     ui.text(wording.effects(choice).join(", "))
@@ -135,11 +149,4 @@ fn details(book: Rulebook, verdicts: [Verdict], pick: Pick) {
   }
 
   if not needs.is_empty() { ui.styled_text([Run { text: "Needs  " }] + needs) }
-  if mark_on(verdicts, pick) is some(problem) {
-    opening = wording.marked_part(problem, choice).map(part => "{part} doesn't") else "Doesn't"
-    ui.text(
-      "{opening} count: it {wording.problem(problem, choice)}{wording.had(problem)}.",
-      style: styles.bad,
-    )
-  }
 }

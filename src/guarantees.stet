@@ -71,12 +71,12 @@ proof fn replays_agree(book: Rulebook, a: [Verdict], b: [Verdict], shared: Size)
   require every i in 0..shared { identical(a[i].pick, b[i].pick) }
   require every i, verdict in a {
     verdict.outcome
-      == judge(Standing { book, level: verdict.pick.level, history: a[..i] }, verdict.pick.choice)
+      == judge(Standing { book, level: verdict.pick.level, history: a[..i] }, verdict.pick.action)
   }
 
   require every i, verdict in b {
     verdict.outcome
-      == judge(Standing { book, level: verdict.pick.level, history: b[..i] }, verdict.pick.choice)
+      == judge(Standing { book, level: verdict.pick.level, history: b[..i] }, verdict.pick.action)
   }
 
   claim identical(a[..shared], b[..shared])

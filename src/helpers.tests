@@ -3,7 +3,7 @@ import ./pick { Pick }
 import ./rulebook { Level, Rulebook }
 
 pub fn pick_of(book: Rulebook, level: Level, name: Str) -> Pick {
-  Pick { level, choice: book.choice(name) else panic("there's no {name}") }
+  Pick { level, action: :choice(book.choice(name) else panic("there's no {name}")) }
 }
 
 // Each text lists one level's choices, with commas between them.

@@ -37,9 +37,7 @@ pub spec fn is_added(before: [Pick], after: [Pick], pick: Pick) -> Bool {
 
 pub fn Hero.new() -> Hero { Hero {} }
 
-pub fn Hero.background(self) -> read Pick? {
-  @picks.first_where(pick => pick.choice.section is :background)
-}
+pub fn Hero.background(self) -> read Pick? { @picks.first_where(pick => pick.is_background()) }
 
 pub fn Hero.add_pick(edit self, pick: Pick) {
   require pick.level <= @level
@@ -48,21 +46,17 @@ pub fn Hero.add_pick(edit self, pick: Pick) {
   // No other pick is lost, except that a background replaces the one before it.
   claim every other in old @picks {
     times(@picks, other) >= times(old @picks, other)
-      or (other.choice.section is :background and pick.choice.section is :background)
+      or (other.is_background() and pick.is_background())
   }
 
   claim every other in @picks {
     other == pick or times(@picks, other) <= times(old @picks, other)
   }
 
-  claim if pick.choice.section is not :background { is_added(old @picks, @picks, pick) }
-  claim if pick.choice.section is not :background {
-    agree_up_to(old @picks, @picks, pick.level - 1)
-  }
+  claim if not pick.is_background() { is_added(old @picks, @picks, pick) }
+  claim if not pick.is_background() { agree_up_to(old @picks, @picks, pick.level - 1) }
 
-  if pick.choice.section is :background {
-    @picks.retain(other => other.choice.section is not :background)
-  }
+  if pick.is_background() { @picks.retain(other => not other.is_background()) }
 
   @picks.insert(@picks.find_where(other => pick.comes_before(other)) else @picks.size, pick)
 }

@@ -2,7 +2,7 @@ import ./helpers { hero_with, pick_of }
 import ./rulebook_file
 
 fn listed(hero: Hero) -> Text {
-  hero.picks.map(pick => "{pick.level} {pick.choice.name}").join(", ")
+  hero.picks.map(pick => "{pick.level} {pick.name()}").join(", ")
 }
 
 test "picks are kept by level, and then in the rulebook's order" {

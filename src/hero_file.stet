@@ -75,7 +75,12 @@ fn may_hold(path: Path, contents: [u8]) -> Bool {
 
 fn encode(book: Rulebook, hero: Hero) -> Text {
   var levels = List.filled(hero.level, List<Line>())
-  for pick in hero.picks { levels[pick.level - 1].push(pick.choice.name) }
+  for Pick { level, action } in hero.picks {
+    match action {
+      :choice(choice) => levels[level - 1].push(choice.name)
+    }
+  }
+
   json.pretty(json.encode(Saved { rulebook: book.title, name: hero.name, levels })) + "\n"
 }
 
@@ -96,7 +101,7 @@ fn decode(book: Rulebook, contents: [u8]) -> Hero {
     if index > 0 { hero.add_level() }
     for name in names {
       choice = book.choice(name) else fail Unusable { reason: "the rulebook has no {name}" }
-      pick = Pick { level: hero.level, choice }
+      pick = Pick { level: hero.level, action: :choice(choice) }
       if page_of(pick) is none {
         fail Unusable { reason: "{name} isn't offered at level {hero.level}" }
       }

@@ -19,7 +19,8 @@ test "any hero reads back the same, with picks that aren't legal too" (
   var hero = hero_with(book, ["", "", ""])
   hero.name = name
   for (level, index) in picks {
-    pick = Pick { level: 1 + Int(level) % 3, choice: book.choices[Int(index) % book.choices.size] }
+    choice = book.choices[Int(index) % book.choices.size]
+    pick = Pick { level: 1 + Int(level) % 3, action: :choice(choice) }
     if page_of(pick) is not none { hero.add_pick(pick) }
   }
 

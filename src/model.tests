@@ -117,12 +117,21 @@ test "a review agrees with the model at every level" (seed: u64, count: u8) {
     made.push((1 + rng.below(book.levels.size), 6 + rng.below(spread)))
   }
 
-  for (level, index) in made { hero.add_pick(Pick { level, choice: book.choices[index] }) }
+  for (level, index) in made {
+    hero.add_pick(Pick { level, action: :choice(book.choices[index]) })
+  }
+
   expect_agreement(book, hero, made)
 }
 
+fn position_of(pick: Pick) -> Int {
+  match pick.action {
+    :choice(choice) => choice.position
+  }
+}
+
 fn places(hero: Hero) -> List<(Int, Int)> {
-  hero.picks.map(pick => (Int(pick.level), Int(pick.choice.position)))
+  hero.picks.map(pick => (Int(pick.level), position_of(pick)))
 }
 
 test "a review agrees with the model for any rulebook" (seed: u64) {
@@ -151,8 +160,8 @@ fn replayed(book: Rulebook, hero: Hero, level: Int, position: Int) -> Model {
 // A new pick has to be legal in its place, and each later payment that its level makes from the
 // same purse has to leave enough for it.
 fn offered_price(book: Rulebook, hero: Hero, pick: Pick) -> Int? {
-  var model = replayed(book, hero, pick.level, pick.choice.position)
-  if not model.take_if_legal(book, pick.choice.value) { return none }
+  var model = replayed(book, hero, pick.level, position_of(pick))
+  if not model.take_if_legal(book, book.choices[position_of(pick)].value) { return none }
   new = try model.payments.last()
   for other in replayed(book, hero, pick.level, book.choices.size).payments {
     is_below = other.level == new.level and other.position > new.position

@@ -15,11 +15,16 @@ pub fn pages(hero_level: Level) -> List<Page> {
 
 // Returns none if no page offers this pick.
 pub fn page_of(pick: Pick) -> Page? {
-  section = pick.choice.section
-  if pick.level == 1 {
+  match pick.action {
+    :choice(choice) => page_with(choice.section, pick.level)
+  }
+}
+
+fn page_with(section: Section, level: Level) -> Page? {
+  if level == 1 {
     if first_level_sections.has(section) { :first_level(section) } else { none }
   } else {
-    if section is :background { none } else { :later_level(pick.level) }
+    if section is :background { none } else { :later_level(level) }
   }
 }
 
@@ -42,5 +47,7 @@ pub fn Page.title(self) -> Text {
 // The picks that this page offers, one for each row.
 pub fn Page.rows(self, book: Rulebook) -> List<Pick> {
   level = @level() else return []
-  book.choices.map(choice => Pick { level, choice }).filter(pick => page_of(pick) == self)
+  book.choices
+    .map(choice => Pick { level, action: :choice(choice) })
+    .filter(pick => page_of(pick) == self)
 }

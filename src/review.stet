@@ -1,6 +1,6 @@
 // Decides which of a hero's picks are legal, by replaying them in order from the start.
 import ./hero { Hero }
-import ./pick { Outcome, Pick, Problem, Verdict }
+import ./pick { Action, Outcome, Pick, Problem, Verdict }
 import ./rulebook { Choice, Currency, Level, Need, Rulebook }
 import ./standing { Standing, balance }
 
@@ -41,7 +41,7 @@ spec fn is_true_of(problem: Problem, standing: Standing, choice: Choice) -> Bool
 }
 
 // Says what happens if a hero with this standing takes the choice, or its next rank.
-pub fn judge(standing: Standing, choice: Choice) -> Outcome {
+fn judge_choice(standing: Standing, choice: Choice) -> Outcome {
   claim (result is :paid(_)) == is_legal(standing, choice)
   claim if result is :paid(price) { price == choice.prices[standing.rank(choice.name)] }
   claim if result is :marked(problem) { is_true_of(problem, standing, choice) }
@@ -61,6 +61,12 @@ pub fn judge(standing: Standing, choice: Choice) -> Outcome {
   :paid(price)
 }
 
+pub fn judge(standing: Standing, action: Action) -> Outcome {
+  match action {
+    :choice(choice) => judge_choice(standing, choice)
+  }
+}
+
 // Returns a verdict for each of the hero's picks.
 pub fn review(book: Rulebook, hero: Hero) -> List<Verdict> {
   // No pick is dropped, and each is judged at its own level by the verdicts before it.
@@ -69,7 +75,7 @@ pub fn review(book: Rulebook, hero: Hero) -> List<Verdict> {
   claim every i, verdict in result {
     verdict.outcome == judge(
       Standing { book, level: verdict.pick.level, history: result[..i] },
-      verdict.pick.choice,
+      verdict.pick.action,
     )
   }
 
@@ -88,7 +94,7 @@ pub fn review(book: Rulebook, hero: Hero) -> List<Verdict> {
   for at, pick in hero.picks {
     invariant verdicts.size == at
 
-    outcome = judge(Standing { book, level: pick.level, history: verdicts }, pick.choice)
+    outcome = judge(Standing { book, level: pick.level, history: verdicts }, pick.action)
     verdicts.push(Verdict { pick, outcome })
   }
 
@@ -127,7 +133,7 @@ spec fn is_in_level_order(verdicts: [Verdict]) -> Bool {
 // Whether each pick from `first` to the end of the level could still be paid for, when its turn
 // came, by a hero who had `price` fewer points.
 spec fn can_spare(book: Rulebook, verdicts: [Verdict], first: Int, pick: Pick, price: Int) -> Bool {
-  currency = pick.choice.section.currency
+  currency = pick.currency()
   every i, verdict in verdicts {
     if i >= first and verdict.pick.level <= pick.level {
       verdict.cost(currency) + price <= balance(book, pick.level, verdicts[..i], currency)
@@ -141,18 +147,18 @@ pub fn offer(book: Rulebook, verdicts: [Verdict], pick: Pick) -> Outcome {
   spec place = standing_before(book, verdicts, pick)
   claim if is_in_level_order(verdicts) {
     (result is :paid(_))
-      == (judge(place, pick.choice) is :paid(price)
+      == (judge(place, pick.action) is :paid(price)
         and can_spare(book, verdicts, place.history.size, pick, price))
   }
 
-  claim if result is :paid(_) { result == judge(place, pick.choice) }
+  claim if result is :paid(_) { result == judge(place, pick.action) }
 
   // If the price is too high, the player is told the most that they could have paid.
   claim if is_in_level_order(verdicts)
       and result is :marked(:cannot_afford(currency, price, left)) {
     first = place.history.size
     in_purse = balance(book, pick.level, place.history, currency)
-    currency == pick.choice.section.currency
+    currency == pick.currency()
       and left < price
       and left <= in_purse
       and can_spare(book, verdicts, first, pick, left)
@@ -160,13 +166,13 @@ pub fn offer(book: Rulebook, verdicts: [Verdict], pick: Pick) -> Outcome {
   }
 
   before = standing_before(book, verdicts, pick)
-  outcome = judge(before, pick.choice)
+  outcome = judge(before, pick.action)
   price = match outcome {
     :paid(asked) | :marked(:cannot_afford(_, asked, _)) => asked
     else => return outcome
   }
 
-  currency = pick.choice.section.currency
+  currency = pick.currency()
   var left = before.left(currency), spare = left
   for at in before.history.size..verdicts.size {
     invariant left == balance(book, pick.level, verdicts[..at], currency)

@@ -6,7 +6,7 @@ fn marks(levels: [Str]) -> List<(Int, Text, Problem)> {
   book = rulebook_file.built_in()
   var marked = List<(Int, Text, Problem)>()
   for Verdict { pick, outcome } in review(book, hero_with(book, levels)) {
-    if outcome is :marked(problem) { marked.push((pick.level, pick.choice.name, problem)) }
+    if outcome is :marked(problem) { marked.push((pick.level, pick.name(), problem)) }
   }
 
   marked

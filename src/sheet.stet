@@ -25,7 +25,7 @@ pub fn sheet(book: Rulebook, hero: Hero) -> Text {
   page.lines.push("=".repeat(page_width))
   page.warnings(book, hero, verdicts)
   for group in StatGroup.all { page.stats(standing, group) }
-  for section in [Section.talent, Section.gear] { page.features(counted, section) }
+  for section in [Section.talent, Section.gear] { page.features(standing, section) }
   page.points(standing)
   page.choices_by_level(counted)
   page.lines.join("\n")
@@ -65,12 +65,9 @@ fn Sheet.warnings(edit self, book: Rulebook, hero: Hero, verdicts: [Verdict]) {
   if lacks_background { @paragraph("  ! ", "No background has been chosen.") }
   for Verdict { pick, outcome } in verdicts {
     if outcome is :marked(problem) {
-      reason = wording.problem(problem, pick.choice) + wording.had(problem)
-      prefix = wording.marked_part(problem, pick.choice).map(part => "{part} of ") else ""
-      @paragraph(
-        "  ! ",
-        "Level {pick.level}: {prefix}{pick.choice.name} doesn't count. It {reason}.",
-      )
+      reason = wording.problem(problem, pick) + wording.had(problem)
+      prefix = wording.marked_part(problem, pick).map(part => "{part} of ") else ""
+      @paragraph("  ! ", "Level {pick.level}: {prefix}{pick.name()} doesn't count. It {reason}.")
     }
   }
 }
@@ -95,12 +92,10 @@ fn term(part: Part) -> Text {
   "{part.source} {part.amount} ({kind})"
 }
 
-fn Sheet.features(edit self, counted: [Verdict], section: Section) {
-  held = counted.filter(verdict => verdict.pick.choice.section == section)
+fn Sheet.features(edit self, standing: Standing, section: Section) {
+  held = standing.holdings().filter(choice => choice.section == section)
   if not held.is_empty() { @heading(section.title) }
-  for verdict in held {
-    @flow(labeled(verdict.pick.choice.name), wording.effects(verdict.pick.choice), ",")
-  }
+  for choice in held { @flow(labeled(choice.name), wording.effects(choice), ",") }
 }
 
 fn Sheet.points(edit self, standing: Standing) {
@@ -117,9 +112,9 @@ fn Sheet.choices_by_level(edit self, counted: [Verdict]) {
   if not counted.is_empty() { @heading("Choices by level") }
   for level in counted.chunks_by(verdict => verdict.pick.level) {
     var names = List<Text>()
-    for ranks in level.chunks_by(verdict => verdict.pick.choice.position) {
-      choice = ranks[0].pick.choice
-      names.push(if choice.section.has_ranks { "{choice.name} +{ranks.size}" } else { choice.name })
+    for ranks in level.chunks_by(verdict => verdict.pick) {
+      pick = ranks[0].pick
+      names.push(if pick.has_ranks() { "{pick.name()} +{ranks.size}" } else { pick.name() })
     }
 
     @flow("  Level {level[0].pick.level}  ", names, ",")

@@ -112,14 +112,10 @@ test "for any rulebook, a marked pick adds a warning to the sheet, and nothing e
   expect without_warnings(text) == without_warnings(sheet(book, legal))
   expect not sheet(book, legal).contains("doesn't count")
   for pick in marks {
-    openings: List<Text> = if pick.choice.section.has_ranks {
-      ["A rank of "]
-    } else {
-      ["", "A repeat of "]
-    }
+    openings: List<Text> = if pick.has_ranks() { ["A rank of "] } else { ["", "A repeat of "] }
 
     warnings =
-      openings.map(opening => "  ! Level {pick.level}: {opening}{pick.choice.name} doesn't count.")
+      openings.map(opening => "  ! Level {pick.level}: {opening}{pick.name()} doesn't count.")
     expect warnings.sum(warning => Int(text.count(warning))) == marks.count(other => other == pick)
   }
 }
@@ -131,7 +127,7 @@ test "for any rulebook, the sheet never says that a choice doesn't count if it d
   text = in_one_line(sheet(book, hero))
   for Verdict { pick, outcome } in review(book, hero) {
     if outcome is :paid(_) {
-      expect not text.contains("Level {pick.level}: {pick.choice.name} doesn't count")
+      expect not text.contains("Level {pick.level}: {pick.name()} doesn't count")
     }
   }
 }

@@ -1,14 +1,30 @@
 // What a hero has at one moment of their career: ranks, numbers and points.
 import ./number { Number, Part }
 import ./pick { Verdict }
-import ./rulebook { Bonus, Currency, Level, Rulebook, Stat }
+import ./rulebook { Bonus, Choice, Currency, Level, Rulebook, Stat }
 
 // `history` has the verdicts up to that moment and no others, so nothing here can see a later gain.
 pub data Standing { book: read Rulebook, level: Level, history: [Verdict] }
 
 // How many times the named choice has been taken and counts.
-pub fn Standing.rank(self, name: Str) -> Size {
-  @history.count(verdict => verdict.counts() and verdict.pick.choice.name == name)
+pub fn Standing.rank(self, name: Str) -> Size { @history.count(verdict => verdict.takes(name)) }
+
+// The choices that the hero has, once for each rank, in the order in which they were taken.
+pub fn Standing.holdings(self) -> List<Frozen<Choice>> {
+  claim every verdict in @history {
+    if verdict.counts() and verdict.pick.action is :choice(choice) { result.has(choice) }
+  }
+
+  claim every choice in result {
+    any verdict in @history { verdict.counts() and verdict.pick.action == :choice(choice) }
+  }
+
+  var held = List<Frozen<Choice>>()
+  for verdict in @history {
+    if verdict.counts() and verdict.pick.action is :choice(choice) { held.push(choice) }
+  }
+
+  held
 }
 
 // What the parts that aren't bonuses add up to.
@@ -16,37 +32,33 @@ spec fn plain_total(parts: [Part]) -> Int {
   parts.sum(part => if part.kind is none { part.amount } else { 0 })
 }
 
-spec fn is_part_for(part: Part, verdict: Verdict, bonus: Bonus) -> Bool {
-  part.source == verdict.pick.choice.name
-    and part.amount == bonus.amount
-    and part.kind == bonus.kind
+spec fn is_part_for(part: Part, choice: Choice, bonus: Bonus) -> Bool {
+  part.source == choice.name and part.amount == bonus.amount and part.kind == bonus.kind
 }
 
-// Every bonus to `name` from a pick that counts is one of the parts.
-spec fn has_every_bonus(parts: [Part], history: [Verdict], name: Str) -> Bool {
-  every verdict in history {
-    every bonus in verdict.pick.choice.bonuses {
-      if verdict.counts() and bonus.to == name {
-        any part in parts { is_part_for(part, verdict, bonus) }
+// Every bonus to `name` from a choice that's held is one of the parts.
+spec fn has_every_bonus(parts: [Part], held: [Frozen<Choice>], name: Str) -> Bool {
+  every choice in held {
+    every bonus in choice.bonuses {
+      if bonus.to == name {
+        any part in parts { is_part_for(part, choice, bonus) }
       }
     }
   }
 }
 
-// Every bonus among the parts is one to `name`, from a pick that counts.
-spec fn has_no_other_bonus(parts: [Part], history: [Verdict], name: Str) -> Bool {
+// Every bonus among the parts is one to `name`, from a choice that's held.
+spec fn has_no_other_bonus(parts: [Part], held: [Frozen<Choice>], name: Str) -> Bool {
   every part in parts {
-    part.kind is none or any verdict in history {
-      verdict.counts() and any bonus in verdict.pick.choice.bonuses {
-        bonus.to == name and is_part_for(part, verdict, bonus)
-      }
+    part.kind is none or any choice in held {
+      any bonus in choice.bonuses { bonus.to == name and is_part_for(part, choice, bonus) }
     }
   }
 }
 
 pub fn Standing.number(self, stat: Stat) -> Number {
-  claim has_every_bonus(result.parts, @history, stat.name)
-  claim has_no_other_bonus(result.parts, @history, stat.name)
+  claim has_every_bonus(result.parts, @holdings(), stat.name)
+  claim has_no_other_bonus(result.parts, @holdings(), stat.name)
   claim plain_total(result.parts)
     == stat.base
       + @level * stat.per_level
@@ -77,8 +89,8 @@ fn Standing.ability_score(self, name: Str) -> Int {
 }
 
 fn Standing.gains(self, name: Str) -> Number {
-  claim has_every_bonus(result.parts, @history, name)
-  claim has_no_other_bonus(result.parts, @history, name)
+  claim has_every_bonus(result.parts, @holdings(), name)
+  claim has_no_other_bonus(result.parts, @holdings(), name)
   claim plain_total(result.parts) == @rank(name)
 
   var ability = Number.new()
@@ -88,29 +100,27 @@ fn Standing.gains(self, name: Str) -> Number {
 
 fn Standing.add_gains(self, edit number: Number, name: Str) {
   proved require every part in number.parts { part.kind is none }
-  claim has_every_bonus(number.parts, @history, name)
-  claim has_no_other_bonus(number.parts, @history, name)
+  claim has_every_bonus(number.parts, @holdings(), name)
+  claim has_no_other_bonus(number.parts, @holdings(), name)
   claim plain_total(number.parts) == plain_total(old number.parts) + @rank(name)
 
   ranks = @rank(name)
   if ranks > 0 { number.add("Ranks", ranks) }
-  for at, verdict in @history {
+  held = @holdings()
+  for at, choice in held {
     invariant plain_total(number.parts) == plain_total(old number.parts) + ranks
 
-    if not verdict.counts() { continue }
-    for index, bonus in verdict.pick.choice.bonuses {
-      invariant has_every_bonus(number.parts, @history[..at], name)
-      invariant every done in verdict.pick.choice.bonuses[..index] {
+    for index, bonus in choice.bonuses {
+      invariant has_every_bonus(number.parts, held[..at], name)
+      invariant every done in choice.bonuses[..index] {
         if done.to == name {
-          any part in number.parts { is_part_for(part, verdict, done) }
+          any part in number.parts { is_part_for(part, choice, done) }
         }
       }
 
       invariant plain_total(number.parts) == plain_total(old number.parts) + ranks
 
-      if bonus.to == name {
-        number.add_bonus(verdict.pick.choice.name, bonus.amount, bonus.kind)
-      }
+      if bonus.to == name { number.add_bonus(choice.name, bonus.amount, bonus.kind) }
     }
   }
 }
@@ -175,7 +185,7 @@ pub fn Standing.ledger(self, currency: Currency) -> Number {
 
     // A choice's ranks at one level share a part.
     if @history.get(index + 1) is some(next) and next.pick == verdict.pick { continue }
-    source = "{verdict.pick.choice.name}, level {verdict.pick.level}"
+    source = "{verdict.pick.name()}, level {verdict.pick.level}"
     if granted > 0 { ledger.add(source, granted) }
     if paid > 0 { ledger.add(source, 0 - paid) }
     (granted, paid) = (0, 0)

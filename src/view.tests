@@ -156,17 +156,16 @@ test "a choice's needs are ticked by what's above it, and nothing else" (seed: u
   book = random_book(edit rng)
   hero = random_hero(edit rng, book)
   for pick in pages(hero.level).flat_map(page => page.rows(book)) {
-    if pick.choice.needs.is_empty() { continue }
+    :choice(choice) = pick.action else continue
+    if choice.needs.is_empty() { continue }
     var earlier = cut_back(hero, pick.level)
     for other in hero.picks {
-      if other.choice.position > pick.choice.position and other.level == pick.level {
-        earlier.drop_pick(other)
-      }
+      if pick.comes_before(other) { earlier.drop_pick(other) }
     }
 
     verdicts = review(book, earlier)
     standing = standing_at(book, verdicts, pick.level)
-    ticks = pick.choice.needs.map(need => {
+    ticks = choice.needs.map(need => {
       "{if is_met(need, standing) { "✓" } else { "✗" }} {wording.need(need)}"
     })
 
@@ -175,7 +174,8 @@ test "a choice's needs are ticked by what's above it, and nothing else" (seed: u
 }
 
 fn expect_row(line: Str, app: App, pick: Pick) {
-  Choice { name, section, .. } = pick.choice.value
+  :choice(choice) = pick.action else return
+  Choice { name, section, .. } = choice.value
   held = app.hero.picks.count(other => other == pick)
   is_marked = marked(app.verdicts).has(pick)
   expect line.contains(name) and line.contains(" ! ") == is_marked

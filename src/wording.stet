@@ -1,6 +1,6 @@
 // The words that the screen and the sheet share.
 import ./hero { Hero }
-import ./pick { Problem }
+import ./pick { Pick, Problem }
 import ./rulebook { Choice, Currency, Need }
 
 pub fn signed(amount: Int) -> Text {
@@ -15,13 +15,9 @@ pub fn need(wanted: Need) -> Text {
   }
 }
 
-pub fn problem(found: Problem, choice: Choice) -> Text {
+pub fn problem(found: Problem, pick: Pick) -> Text {
   match found {
-    :no_more_ranks => if choice.section.has_ranks {
-      "has no more ranks"
-    } else {
-      "is already taken"
-    }
+    :no_more_ranks => if pick.has_ranks() { "has no more ranks" } else { "is already taken" }
     :above_max_rank(most) => "stops at rank {most} at this level"
     :unmet(wanted, _) => "needs {need(wanted)}"
     :cannot_afford(currency, price, left) => "costs {currency.quantity(price)}, with {left} left"
@@ -34,8 +30,8 @@ pub fn had(found: Problem) -> Text {
 }
 
 // What's marked, if it's only a part of the choice, and the rest may still count.
-pub fn marked_part(found: Problem, choice: Choice) -> Text? {
-  if choice.section.has_ranks { return "A rank" }
+pub fn marked_part(found: Problem, pick: Pick) -> Text? {
+  if pick.has_ranks() { return "A rank" }
   if found is :no_more_ranks { "A repeat" } else { none }
 }
 
@@ -63,5 +59,5 @@ pub fn name(hero: Hero) -> Text { hero.name else "A nameless hero" }
 
 pub fn career(hero: Hero) -> Text {
   background = hero.background() else return "level {hero.level}"
-  "level {hero.level} {background.choice.name}"
+  "level {hero.level} {background.name()}"
 }
