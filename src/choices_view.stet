@@ -65,6 +65,7 @@ fn label_of(book: Rulebook, verdicts: [Verdict], pick: Pick) -> Text {
       "{box.pad_start(3)} {choice.name} {pips(rank)}"
     }
     :choice(choice) => "{tick} {choice.name}"
+    :treasure(entry) | :expense(entry) => "    {entry.note}"
   }
 }
 
@@ -98,6 +99,8 @@ fn status_of(book: Rulebook, verdicts: [Verdict], pick: Pick, room: Int) -> (Tex
       :paid(price) => (pick.currency().quantity(price), style)
       :marked(problem) => (brief(problem, pick), if is_taken { style } else { styles.muted })
     }
+    :treasure(entry) => (wording.coins(entry.coins), style)
+    :expense(entry) => (wording.coins(0 - entry.coins), style)
   }
 }
 
@@ -124,6 +127,7 @@ fn brief(problem: Problem, pick: Pick) -> Text {
 fn details(book: Rulebook, verdicts: [Verdict], pick: Pick) {
   match pick.action {
     :choice(choice) => choice_details(standing_before(book, verdicts, pick), choice)
+    :treasure(entry) | :expense(entry) => ui.label(entry.note, style: Style { italic: true })
   }
 
   if mark_on(verdicts, pick) is some(problem) {

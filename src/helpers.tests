@@ -1,18 +1,31 @@
 import ./hero { Hero }
-import ./pick { Pick }
+import ./pick { Action, Entry, Pick }
 import ./rulebook { Level, Rulebook }
 
-pub fn pick_of(book: Rulebook, level: Level, name: Str) -> Pick {
-  Pick { level, action: :choice(book.choice(name) else panic("there's no {name}")) }
+// The text is a choice's name, treasure such as "+10 Wreck", or an expense such as "-6 Inn".
+pub fn pick_of(book: Rulebook, level: Level, text: Str, serial: Size = 0) -> Pick {
+  (first, rest) = text.cut(' ')
+  action: Action = if first.to_int() is some(change) and rest is some(note) {
+    entry = Entry { coins: change.abs(), note, serial }
+    if change > 0 { :treasure(entry) } else { :expense(entry) }
+  } else {
+    :choice(book.choice(text) else panic("there's no {text}"))
+  }
+
+  Pick { level, action }
 }
 
-// Each text lists one level's choices, with commas between them.
+// The hero of the cases for sales and entries has this first level, and 5 of her 30 coins left.
+pub const wren = "Wrecker, Might, Might, Gutting Knife, Oilskin Coat, Sharkskin Jack"
+
+// Each text lists one level's picks, with commas between them.
 pub fn hero_with(book: Rulebook, levels: [Str]) -> Hero {
   var hero = Hero.new()
   for index, names in levels {
     if index > 0 { hero.add_level() }
     for name in names.split(',') {
-      if not name.is_blank() { hero.add_pick(pick_of(book, hero.level, name.trim())) }
+      if name.is_blank() { continue }
+      hero.add_pick(pick_of(book, hero.level, name.trim(), hero.next_serial()))
     }
   }
 

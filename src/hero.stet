@@ -2,8 +2,8 @@
 import ./pick { Pick }
 import ./rulebook { Level, Line }
 
-// The picks are kept in the order in which they're checked, so it doesn't matter when each was
-// made.
+// The picks are kept in the order in which they're checked, so it doesn't matter when each
+// choice was made.
 pub type Hero {
   pub name: Line? = none,
   pub readonly level: Level = 1,
@@ -38,6 +38,16 @@ pub spec fn is_added(before: [Pick], after: [Pick], pick: Pick) -> Bool {
 pub fn Hero.new() -> Hero { Hero {} }
 
 pub fn Hero.background(self) -> read Pick? { @picks.first_where(pick => pick.is_background()) }
+
+// The serial for a new entry, which puts it after those already made.
+pub fn Hero.next_serial(self) -> Size {
+  var next = 0
+  for pick in @picks {
+    if pick.action is :treasure(entry) | :expense(entry) { next = max(next, entry.serial + 1) }
+  }
+
+  next
+}
 
 pub fn Hero.add_pick(edit self, pick: Pick) {
   require pick.level <= @level

@@ -76,9 +76,7 @@ fn may_hold(path: Path, contents: [u8]) -> Bool {
 fn encode(book: Rulebook, hero: Hero) -> Text {
   var levels = List.filled(hero.level, List<Line>())
   for Pick { level, action } in hero.picks {
-    match action {
-      :choice(choice) => levels[level - 1].push(choice.name)
-    }
+    if action is :choice(choice) { levels[level - 1].push(choice.name) }
   }
 
   json.pretty(json.encode(Saved { rulebook: book.title, name: hero.name, levels })) + "\n"

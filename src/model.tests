@@ -6,10 +6,21 @@ import ./pick { Pick }
 import ./review { offer, review, standing_at }
 import ./rulebook { Choice, Currency, Points, Rulebook }
 import ./rulebook_file
-import ./samples { random_book, random_hero }
+import ./samples { random_book, random_entry, random_hero, with_entries }
 
-// A choice that counted, and what was in its purse just after it was paid for.
-data Payment { level: Int, position: Int, purse: Int, price: Int, remainder: Int }
+// A pick's level, its part of that level, and its turn within the part.
+type Place = (Int, Int, Int)
+
+fn place_of(pick: Pick) -> Place {
+  match pick.action {
+    :treasure(entry) => (pick.level, 1, entry.serial)
+    :choice(choice) => (pick.level, 3, choice.position)
+    :expense(entry) => (pick.level, 4, entry.serial)
+  }
+}
+
+// A pick that counted, and what was in its purse just after it was paid for.
+data Payment { place: Place, purse: Int, price: Int, remainder: Int }
 
 type Model {
   level: Int = 0,
@@ -42,7 +53,28 @@ fn Model.score(self, book: Rulebook, name: Str) -> Int {
   total
 }
 
-fn Model.take_if_legal(edit self, book: Rulebook, choice: Choice) -> Bool {
+fn Model.pay(edit self, place: Place, purse: Int, price: Int) {
+  @left[purse] -= price
+  @payments.push(Payment { place, purse, price, remainder: @left[purse] })
+}
+
+fn Model.do_if_legal(edit self, book: Rulebook, pick: Pick) -> Bool {
+  match pick.action {
+    :treasure(entry) => {
+      @pay(place_of(pick), 3, 0)
+      @earn(Points { coin: entry.coins })
+    }
+    :choice(choice) => return @take_if_legal(book, choice.value, place_of(pick))
+    :expense(entry) => {
+      if entry.coins > @left[3] { return false }
+      @pay(place_of(pick), 3, entry.coins)
+    }
+  }
+
+  true
+}
+
+fn Model.take_if_legal(edit self, book: Rulebook, choice: Choice, place: Place) -> Bool {
   rank = @ranks.get(choice.name) else 0
   (purse, limit) = match choice.section {
     :ability => (0, Int(book.levels[@level - 1].max_rank))
@@ -61,15 +93,7 @@ fn Model.take_if_legal(edit self, book: Rulebook, choice: Choice) -> Bool {
   }
 
   @ranks[choice.name] = rank + 1
-  @left[purse] -= choice.prices[rank]
-  @payments.push(Payment {
-    level: @level,
-    position: choice.position,
-    purse,
-    price: choice.prices[rank],
-    remainder: @left[purse],
-  })
-
+  @pay(place, purse, choice.prices[rank])
   @earn(choice.grants)
   for bonus in choice.bonuses {
     edit largest = @largest.get_or_insert((bonus.to, bonus.kind), 0)
@@ -79,17 +103,15 @@ fn Model.take_if_legal(edit self, book: Rulebook, choice: Choice) -> Bool {
   true
 }
 
-// `made` has the level and the position of each of the hero's picks, in any order.
-fn expect_agreement(book: Rulebook, hero: Hero, made: [(Int, Int)]) {
+// `made` has the hero's picks, in any order.
+fn expect_agreement(book: Rulebook, hero: Hero, made: [Pick]) {
   verdicts = review(book, hero)
   var model = Model {}, expected = List<Bool>()
   for rule in book.levels {
     model.level += 1
     model.earn(rule.grants)
-    for (level, index) in made.sorted() {
-      if level == model.level {
-        expected.push(model.take_if_legal(book, book.choices[index].value))
-      }
+    for pick in made.sorted_by(place_of) {
+      if pick.level == model.level { expected.push(model.do_if_legal(book, pick)) }
     }
 
     standing = standing_at(book, verdicts, model.level)
@@ -117,40 +139,26 @@ test "a review agrees with the model at every level" (seed: u64, count: u8) {
     made.push((1 + rng.below(book.levels.size), 6 + rng.below(spread)))
   }
 
-  for (level, index) in made {
-    hero.add_pick(Pick { level, action: :choice(book.choices[index]) })
-  }
-
-  expect_agreement(book, hero, made)
-}
-
-fn position_of(pick: Pick) -> Int {
-  match pick.action {
-    :choice(choice) => choice.position
-  }
-}
-
-fn places(hero: Hero) -> List<(Int, Int)> {
-  hero.picks.map(pick => (Int(pick.level), position_of(pick)))
+  picks = made.map(((level, index)) => Pick { level, action: :choice(book.choices[index]) })
+  for pick in picks { hero.add_pick(pick) }
+  expect_agreement(book, hero, picks)
 }
 
 test "a review agrees with the model for any rulebook" (seed: u64) {
   var rng = random.new(seed)
   book = random_book(edit rng)
-  hero = random_hero(edit rng, book)
-  expect_agreement(book, hero, places(hero))
+  hero = with_entries(edit rng, random_hero(edit rng, book))
+  expect_agreement(book, hero, hero.picks)
 }
 
-// The model once it has reached the level, and tried the picks up to this position in it.
-fn replayed(book: Rulebook, hero: Hero, level: Int, position: Int) -> Model {
+// The model once it has reached the place's level, and tried the picks up to that place.
+fn replayed(book: Rulebook, hero: Hero, last: Place) -> Model {
   var model = Model {}
-  for rule in book.levels[..level] {
+  for rule in book.levels[..last.0] {
     model.level += 1
     model.earn(rule.grants)
-    for place in places(hero).sorted() {
-      if place.0 == model.level and place <= (level, position) {
-        _ = model.take_if_legal(book, book.choices[place.1].value)
-      }
+    for pick in hero.picks.sorted_by(place_of) {
+      if pick.level == model.level and place_of(pick) <= last { _ = model.do_if_legal(book, pick) }
     }
   }
 
@@ -160,23 +168,30 @@ fn replayed(book: Rulebook, hero: Hero, level: Int, position: Int) -> Model {
 // A new pick has to be legal in its place, and each later payment that its level makes from the
 // same purse has to leave enough for it.
 fn offered_price(book: Rulebook, hero: Hero, pick: Pick) -> Int? {
-  var model = replayed(book, hero, pick.level, position_of(pick))
-  if not model.take_if_legal(book, book.choices[position_of(pick)].value) { return none }
+  var model = replayed(book, hero, place_of(pick))
+  if not model.do_if_legal(book, pick) { return none }
   new = try model.payments.last()
-  for other in replayed(book, hero, pick.level, book.choices.size).payments {
-    is_below = other.level == new.level and other.position > new.position
+  for other in replayed(book, hero, (pick.level, 5, 0)).payments {
+    is_below = other.place > new.place
     if is_below and other.purse == new.purse and other.remainder < new.price { return none }
   }
 
   new.price
 }
 
+// Every row of every page, and a new entry at each level.
+fn candidates(edit rng: random.Rng, book: Rulebook, hero: Hero) -> List<Pick> {
+  var all = pages(hero.level).flat_map(page => page.rows(book))
+  for level in 1..=hero.level { all.push(random_entry(edit rng, hero, level)) }
+  all
+}
+
 test "every row of every page is offered as the model says, for any rulebook" (seed: u64) {
   var rng = random.new(seed)
   book = random_book(edit rng)
-  hero = random_hero(edit rng, book)
+  hero = with_entries(edit rng, random_hero(edit rng, book))
   verdicts = review(book, hero)
-  for pick in pages(hero.level).flat_map(page => page.rows(book)) {
+  for pick in candidates(edit rng, book, hero) {
     price: Int? = if offer(book, verdicts, pick) is :paid(amount) { amount } else { none }
     expect price == offered_price(book, hero, pick)
   }
@@ -185,9 +200,9 @@ test "every row of every page is offered as the model says, for any rulebook" (s
 test "a refusal never says that more is left than the level has, for any rulebook" (seed: u64) {
   var rng = random.new(seed)
   book = random_book(edit rng)
-  hero = random_hero(edit rng, book)
+  hero = with_entries(edit rng, random_hero(edit rng, book))
   verdicts = review(book, hero)
-  for pick in pages(hero.level).flat_map(page => page.rows(book)) {
+  for pick in candidates(edit rng, book, hero) {
     if offer(book, verdicts, pick) is :marked(:cannot_afford(currency, _, left)) {
       expect 0 <= left <= standing_at(book, verdicts, pick.level).left(currency)
     }

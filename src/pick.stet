@@ -1,38 +1,49 @@
 // Something that the player has done at a level, and what the rules say of it.
-import ./rulebook { Amount, Choice, Currency, Level, Need }
+import ./rulebook { Amount, Choice, Currency, Level, Line, Need }
 
-pub type Action = choice(Frozen<Choice>)
+pub type Coins = Int where 1 <= it <= 1_000_000
+
+// Treasure or an expense. The serial rises in the order made, and tells equal entries apart.
+pub data Entry { coins: Coins, note: Line, serial: Size }
+
+pub type Action = treasure(Entry) | choice(Frozen<Choice>) | expense(Entry)
 
 pub data Pick { level: Level, action: Action }
 
-// Picks are checked level by level, and within a level in the rulebook's order.
+// Picks are checked level by level, and within a level each in its turn.
 pub fn Pick.comes_before(self, other: Pick) -> Bool {
   @level < other.level or (@level == other.level and @action.turn() < other.action.turn())
 }
 
-fn Action.turn(self) -> Size {
+fn Action.turn(self) -> (Int, Int) {
   match self {
-    :choice(choice) => choice.position
+    :treasure(entry) => (0, entry.serial)
+    :choice(choice) => (1, choice.position)
+    :expense(entry) => (2, entry.serial)
   }
 }
 
 pub fn Pick.name(self) -> Text {
   match @action {
+    :treasure(entry) => "Treasure \"{entry.note}\""
     :choice(choice) => choice.name
+    :expense(entry) => "Expense \"{entry.note}\""
   }
 }
 
 pub fn Pick.section_title(self) -> Str {
   match @action {
+    :treasure(_) => "Treasure"
     :choice(choice) => choice.section.title
+    :expense(_) => "Expenses"
   }
 }
 
 pub fn Pick.currency(self) -> Currency {
-  match @action {
-    :choice(choice) => choice.section.currency
-  }
+  if @action is :choice(choice) { choice.section.currency } else { :coin }
 }
+
+pub fn Pick.is_entry(self) -> Bool { @action is :treasure(_) | :expense(_) }
 
 pub fn Pick.is_background(self) -> Bool {
   @action is :choice(choice) and choice.section is :background
@@ -61,7 +72,9 @@ pub fn Verdict.cost(self, currency: Currency) -> Amount {
 pub fn Verdict.grant(self, currency: Currency) -> Amount {
   if not @counts() { return 0 }
   match @pick.action {
+    :treasure(entry) => if currency is :coin { entry.coins } else { 0 }
     :choice(choice) => choice.grants.of(currency)
+    :expense(_) => 0
   }
 }
 

@@ -1,6 +1,6 @@
 // Decides which of a hero's picks are legal, by replaying them in order from the start.
 import ./hero { Hero }
-import ./pick { Action, Outcome, Pick, Problem, Verdict }
+import ./pick { Action, Coins, Outcome, Pick, Problem, Verdict }
 import ./rulebook { Choice, Currency, Level, Need, Rulebook }
 import ./standing { Standing, balance }
 
@@ -61,9 +61,25 @@ fn judge_choice(standing: Standing, choice: Choice) -> Outcome {
   :paid(price)
 }
 
+fn judge_expense(standing: Standing, coins: Coins) -> Outcome {
+  // It's paid in full, or not at all.
+  spec purse = balance(standing.book, standing.level, standing.history, :coin)
+  claim (result is :paid(_)) == (coins <= purse)
+  claim match result {
+    :paid(price) => price == coins
+    :marked(problem) =>
+      problem is :cannot_afford(:coin, price, left) and price == coins and left == purse
+  }
+
+  left = standing.left(:coin)
+  if coins > left { :marked(:cannot_afford(:coin, coins, left)) } else { :paid(coins) }
+}
+
 pub fn judge(standing: Standing, action: Action) -> Outcome {
   match action {
+    :treasure(_) => :paid(0)
     :choice(choice) => judge_choice(standing, choice)
+    :expense(entry) => judge_expense(standing, entry.coins)
   }
 }
 

@@ -1,4 +1,4 @@
-import ./helpers { hero_with, pick_of }
+import ./helpers { hero_with, pick_of, wren }
 import ./pick { Problem }
 import ./rulebook_file
 
@@ -14,7 +14,7 @@ fn marks(levels: [Str]) -> List<(Int, Text, Problem)> {
 
 fn offered(levels: [Str], level: Level, name: Str) -> Outcome {
   book = rulebook_file.built_in()
-  offer(book, review(book, hero_with(book, levels)), pick_of(book, level, name))
+  offer(book, review(book, hero_with(book, levels)), pick_of(book, level, name, serial: 99))
 }
 
 test "a later gain doesn't make an earlier pick legal" {
@@ -93,4 +93,21 @@ test "a new pick leaves enough for each one below it, at the time that it's paid
 
   // The level ends with 13 coins, but they come too late to pay for the Map.
   expect rope_offer(4, "Map") == :marked(:cannot_afford(:coin, 4, 3))
+}
+
+test "an expense is paid last, in full or not at all, and later treasure doesn't help it" {
+  expect marks(["{wren}, -6 Inn, -5 Ferry, -1 Toll", "+50 Wreck"]) == [
+    (1, `Expense "Inn"`, :cannot_afford(:coin, 6, 5)),
+    (1, `Expense "Toll"`, :cannot_afford(:coin, 1, 0)),
+  ]
+  expect marks(["-3 Inn, {wren}, Sling"]) == [(1, `Expense "Inn"`, :cannot_afford(:coin, 3, 2))]
+  expect marks(["{wren}, -6 Inn, Felt Boots, +8 Wreck"]).is_empty()
+}
+
+test "new gear can't take the coins of an expense that counts at its level" {
+  expect offered(["{wren}, -3 Inn"], 1, "Sling") == :marked(:cannot_afford(:coin, 3, 2))
+  expect offered(["{wren}, -6 Inn"], 1, "Sling") == :paid(3)
+  expect offered([wren, "-20 Boat"], 1, "Sling") == :paid(3)
+  expect offered([wren, "-20 Boat"], 1, "-5 Inn") == :paid(5)
+  expect offered(["{wren}, -3 Inn"], 1, "-3 Inn") == :marked(:cannot_afford(:coin, 3, 2))
 }

@@ -3,7 +3,8 @@
 import random { Rng }
 import ./hero { Hero }
 import ./page { pages }
-import ./rulebook { Rulebook }
+import ./pick { Entry, Pick }
+import ./rulebook { Level, Rulebook }
 import ./rulebook_file
 
 // No name is part of another, or of the program's own words, so a test can search for one.
@@ -90,5 +91,20 @@ pub fn random_hero(edit rng: Rng, book: Rulebook) -> Hero {
   for _ in 1..book.levels.size { hero.add_level() }
   offered = pages(hero.level).flat_map(page => page.rows(book))
   for _ in 0..rng.below(offered.size) { hero.add_pick(offered[rng.below(offered.size)]) }
+  hero
+}
+
+// Entries are often equal, and a note may be an item's name.
+pub fn random_entry(edit rng: Rng, hero: Hero, level: Level) -> Pick {
+  note: Str = if rng.below(2) == 0 { "Ferry" } else { "Axe" }
+  entry = Entry { coins: 1 + rng.below(4), note, serial: hero.next_serial() }
+  Pick { level, action: if rng.below(3) == 0 { :treasure(entry) } else { :expense(entry) } }
+}
+
+pub fn with_entries(edit rng: Rng, take hero: Hero) -> Hero {
+  for _ in 0..rng.below(3 * hero.level) {
+    hero.add_pick(random_entry(edit rng, hero, 1 + rng.below(hero.level)))
+  }
+
   hero
 }

@@ -111,12 +111,25 @@ fn Sheet.points(edit self, standing: Standing) {
 fn Sheet.choices_by_level(edit self, counted: [Verdict]) {
   if not counted.is_empty() { @heading("Choices by level") }
   for level in counted.chunks_by(verdict => verdict.pick.level) {
-    var names = List<Text>()
-    for ranks in level.chunks_by(verdict => verdict.pick) {
-      pick = ranks[0].pick
-      names.push(if pick.has_ranks() { "{pick.name()} +{ranks.size}" } else { pick.name() })
-    }
+    var start = "  Level {level[0].pick.level}  "
+    for run in level.chunks_by(verdict => verdict.pick.action is :choice(_)) {
+      if run[0].pick.action is :choice(_) {
+        @flow(replace(edit start, " ".repeat(start.size)), choice_names(run), ",")
+        continue
+      }
 
-    @flow("  Level {level[0].pick.level}  ", names, ",")
+      // A note can hold commas, so each of these has a line of its own.
+      for verdict in run {
+        coins = wording.coins(Int(verdict.grant(:coin)) - verdict.cost(:coin))
+        @paragraph(replace(edit start, " ".repeat(start.size)), "{verdict.pick.name()}: {coins}")
+      }
+    }
   }
+}
+
+fn choice_names(counted: [Verdict]) -> List<Text> {
+  counted.chunks_by(verdict => verdict.pick).map(ranks => {
+    pick = ranks[0].pick
+    if pick.has_ranks() { "{pick.name()} +{ranks.size}" } else { pick.name() }
+  })
 }

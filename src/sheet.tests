@@ -1,5 +1,5 @@
 import random
-import ./helpers { hero_with }
+import ./helpers { hero_with, wren }
 import ./rulebook_file
 import ./samples { random_book, random_hero }
 
@@ -81,6 +81,24 @@ test "a warning about one rank doesn't disown the ranks that count" {
 test "a warning about a talent that was taken twice doesn't disown the first" {
   expect sheet_of(["Wrecker", "Sea Legs", "Sea Legs"])
     .contains("  ! Level 3: A repeat of Sea Legs doesn't count. It is already taken.")
+}
+
+test "each entry that counts has a line under its level, and one that's marked has a warning" {
+  text = sheet_of(["Wrecker, -1 Toll, Sling, +10 Wreck, -1 Toll", "-99 Boat, -7 Sling"])
+  expect in_one_line(text)
+    .contains(`! Level 2: Expense "Boat" doesn't count. It costs 99 coins, with 50 left.`)
+  expect text.cut_text("CHOICES BY LEVEL\n").1 == """
+      Level 1  Treasure "Wreck": +10 coins
+               Wrecker, Sling
+               Expense "Toll": -1 coin
+               Expense "Toll": -1 coin
+      Level 2  Expense "Sling": -7 coins
+    """
+}
+
+test "a long note is wrapped to the width of the sheet" {
+  text = sheet_of([wren, "+1 {"very ".repeat(30)}long"])
+  expect text.count("very") == 30 and text.lines().all(line => line.size <= page_width)
 }
 
 test "a hero without a background isn't ready" {

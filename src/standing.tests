@@ -57,3 +57,21 @@ test "a choice's ranks at one level are one part of the points, without those th
   expect listed(Standing { book, level: 2, history }.ledger(:ability))[2..]
     == [("Might, level 1", -1, true), ("Wits, level 1", -2, true), ("Wits, level 2", -2, true)]
 }
+
+test "each entry that counts is a part of the coins, and of no other points" {
+  book = rulebook_file.built_in()
+  history = [
+    verdict(book, 1, "+10 Wreck", :paid(0)),
+    verdict(book, 1, "-6 Inn", :paid(6)),
+    Verdict { pick: pick_of(book, 1, "-6 Inn", serial: 1), outcome: :paid(6) },
+    verdict(book, 1, "-99 Boat", :marked(:cannot_afford(:coin, 99, 28))),
+  ]
+  standing = Standing { book, level: 1, history }
+  expect listed(standing.ledger(:coin))[1..] == [
+    (`Treasure "Wreck", level 1`, 10, true),
+    (`Expense "Inn", level 1`, -6, true),
+    (`Expense "Inn", level 1`, -6, true),
+  ]
+  expect (standing.spent(:coin), standing.earned(:coin)) == (12, 40)
+  expect standing.ledger(:skill).parts.size == 1
+}

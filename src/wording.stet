@@ -7,6 +7,11 @@ pub fn signed(amount: Int) -> Text {
   if amount < 0 { "{amount}" } else { "+{amount}" }
 }
 
+// Returns words such as "+10 coins" or "-1 coin".
+pub fn coins(change: Int) -> Text {
+  "{if change < 0 { "-" } else { "+" }}{Currency.coin.quantity(change.abs())}"
+}
+
 pub fn need(wanted: Need) -> Text {
   match wanted {
     :level(least) => "level {least}"
