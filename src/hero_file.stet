@@ -3,11 +3,19 @@ import io
 import json { Json }
 import ./hero { Hero }
 import ./page { page_of }
-import ./pick { Pick }
-import ./rulebook { Line, Rulebook }
+import ./pick { Action, Coins, Entry, Pick }
+import ./rulebook { Level, Line, Rulebook }
 
-// `levels` has the names of the choices made at each level, once for each rank.
-data Saved { rulebook: Line, name: Line? = none, levels: List<List<Line>> }
+data Saved {
+  rulebook: Line,
+  name: Line? = none,
+  levels: List<List<Line>>,  // The names of the choices made at each level, once for each rank.
+  treasure: List<SavedEntry> = [],
+  expenses: List<SavedEntry> = [],
+}
+
+// A level's entries are listed in the order made, so their serials aren't saved.
+data SavedEntry { level: Level, coins: Coins, note: Line }
 
 Saved is Json { is_saved = true }
 
@@ -74,12 +82,17 @@ fn may_hold(path: Path, contents: [u8]) -> Bool {
 }
 
 fn encode(book: Rulebook, hero: Hero) -> Text {
-  var levels = List.filled(hero.level, List<Line>())
+  levels = List.filled(hero.level, List<Line>())
+  var saved = Saved { rulebook: book.title, name: hero.name, levels }
   for Pick { level, action } in hero.picks {
-    if action is :choice(choice) { levels[level - 1].push(choice.name) }
+    match action {
+      :treasure(Entry { coins, note, .. }) => saved.treasure.push(SavedEntry { level, coins, note })
+      :choice(choice) => saved.levels[level - 1].push(choice.name)
+      :expense(Entry { coins, note, .. }) => saved.expenses.push(SavedEntry { level, coins, note })
+    }
   }
 
-  json.pretty(json.encode(Saved { rulebook: book.title, name: hero.name, levels })) + "\n"
+  json.pretty(json.encode(saved)) + "\n"
 }
 
 // A pick that isn't legal is kept, to be marked. One that no page could show is refused.
@@ -99,18 +112,30 @@ fn decode(book: Rulebook, contents: [u8]) -> Hero {
     if index > 0 { hero.add_level() }
     for name in names {
       choice = book.choice(name) else fail Unusable { reason: "the rulebook has no {name}" }
-      pick = Pick { level: hero.level, action: :choice(choice) }
-      if page_of(pick) is none {
-        fail Unusable { reason: "{name} isn't offered at level {hero.level}" }
-      }
-
-      if choice.section is :background and hero.background() is not none {
-        fail Unusable { reason: "it has two backgrounds" }
-      }
-
-      hero.add_pick(pick)
+      restore(edit hero, hero.level, :choice(choice))
     }
   }
 
+  for serial, SavedEntry { level, coins, note } in saved.treasure {
+    restore(edit hero, level, :treasure(Entry { coins, note, serial }))
+  }
+
+  for serial, SavedEntry { level, coins, note } in saved.expenses {
+    restore(edit hero, level, :expense(Entry { coins, note, serial }))
+  }
+
   hero
+}
+
+fn restore(edit hero: Hero, level: Level, take action: Action) {
+  pick = Pick { level, action }
+  if level > hero.level or page_of(pick) is none {
+    fail Unusable { reason: "{pick.name()} isn't offered at level {level}" }
+  }
+
+  if pick.is_background() and hero.background() is not none {
+    fail Unusable { reason: "it has two backgrounds" }
+  }
+
+  hero.add_pick(pick)
 }

@@ -27,6 +27,56 @@ test "any hero reads back the same, with picks that aren't legal too" (
   expect decode(book, encode(book, hero)) == hero
 }
 
+data Made { level: u8, is_treasure: Bool, coins: Coins, note: Line }
+
+// Each pick without its serial, which only gives the order.
+fn without_serials(hero: Hero) -> List<Pick> {
+  hero.picks.map(pick => Pick {
+    ..pick,
+    action: match pick.action {
+      :treasure(entry) => :treasure(Entry { ..entry, serial: 0 })
+      :expense(entry) => :expense(Entry { ..entry, serial: 0 })
+      else => pick.action
+    },
+  })
+}
+
+test "any entries read back the same, in the order made, and equal ones stay apart" (
+  made: List<Made>,
+) {
+  book = rulebook_file.built_in()
+  var hero = hero_with(book, ["Wrecker, Sling, -2 Sling, -2 Sling", "", ""])
+  for Made { level, is_treasure, coins, note } in made {
+    entry = Entry { coins, note, serial: hero.next_serial() }
+    action: Action = if is_treasure { :treasure(entry) } else { :expense(entry) }
+    hero.add_pick(Pick { level: 1 + Int(level) % 3, action })
+  }
+
+  found = decode(book, encode(book, hero))
+  expect without_serials(found) == without_serials(hero)
+  expect found.picks.all(pick => found.picks.count(other => other == pick) == 1)
+}
+
+test "a hero from before there were entries reads the same" {
+  book = rulebook_file.built_in()
+  expect decode(book, `{"rulebook": "Lantern Coast", "levels": [["Wrecker", "Sling"], ["Might"]]}`)
+    == hero_with(book, ["Wrecker, Sling", "Might"])
+}
+
+test "an entry that no page could have recorded is refused" {
+  list = each("treasure", "expenses")
+  (entry, reason) = each(
+    (`{"level": 2, "coins": 1000000, "note": "Inn"}`, "accepted"),
+    (`{"level": 3, "coins": 1, "note": "Inn"}`, `"Inn" isn't offered at level 3`),
+    (`{"level": 0, "coins": 1, "note": "Inn"}`, "[0].level"),
+    (`{"level": 1, "coins": 0, "note": "Inn"}`, "[0].coins"),
+    (`{"level": 1, "coins": 1000001, "note": "Inn"}`, "[0].coins"),
+    (`{"level": 1, "coins": 1, "note": " "}`, "[0].note"),
+    (`{"level": 1, "coins": 1, "note": "\u001b[2J"}`, "[0].note"),
+  )
+  expect refusal("[[], []], \"{list}\": [{entry}]").contains(reason)
+}
+
 test "a hero that the pages couldn't show is refused" {
   expect refusal(`[["Wrecker"], ["Brawler"]]`) == "accepted"
   expect refusal(`[["Bard"]]`) == "the rulebook has no Bard"
