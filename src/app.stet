@@ -69,7 +69,9 @@ fn App.set_hero(edit self, take hero: Hero) {
   }
 }
 
-pub fn App.selected(self) -> Pick? { @page.rows(@book).get(@row) }
+pub fn App.rows(self) -> List<Pick> { @page.rows(@book, @verdicts) }
+
+pub fn App.selected(self) -> Pick? { @rows().get(@row) }
 
 pub fn App.turn_page(edit self, step: Int) {
   all = pages(@hero.level)
@@ -82,7 +84,7 @@ pub fn App.take_selected(edit self) {
   claim if (old @page).level() is some(level) { same_below(old self, self, level) }
 
   // It's taken exactly when it's offered, and then it counts, at the price that was offered.
-  claim if (old self).selected() is some(pick) {
+  claim if (old self).selected() is some(pick) and not pick.is_entry() {
     match offer(@book, old @verdicts, pick) {
       :marked(_) => @hero == old @hero
       :paid(price) => @hero.picks.has(pick)
@@ -92,12 +94,18 @@ pub fn App.take_selected(edit self) {
     }
   }
 
+  claim if (old self).selected() is some(pick) and pick.is_entry() { @hero == old @hero }
   claim every other in old @hero.picks {
     times(@hero.picks, other) >= times(old @hero.picks, other)
       or (other.is_background() and old @page == :first_level(:background))
   }
 
   pick = @selected() else return
+  if pick.is_entry() {
+    @notice = :info("This is already recorded. Press - to remove it.")
+    return
+  }
+
   if offer(@book, @verdicts, pick) is :marked(problem) {
     @notice = :warning("{pick.name()} {wording.problem(problem, pick)}.")
     return
@@ -126,13 +134,13 @@ pub fn App.drop_selected(edit self) {
   @change(hero => hero.drop_pick(pick))
 }
 
-// Drops a choice without ranks if it's held, and otherwise takes it.
+// Drops the selected pick if it's ticked, and otherwise takes it.
 pub fn App.toggle_selected(edit self) {
   claim if (old @page).level() is some(level) { same_below(old self, self, level) }
 
   // A ticked choice is dropped, and nothing else is lost but a background that's replaced.
   claim every other in old @hero.picks {
-    if (old self).selected() == other and not other.has_ranks() {
+    if (old self).selected() == other and other.has_tick() {
       times(@hero.picks, other) == times(old @hero.picks, other) - 1
     } else {
       times(@hero.picks, other) >= times(old @hero.picks, other)
@@ -141,7 +149,7 @@ pub fn App.toggle_selected(edit self) {
   }
 
   pick = @selected() else return
-  if @hero.picks.has(pick) and not pick.has_ranks() { @drop_selected() } else { @take_selected() }
+  if @hero.picks.has(pick) and pick.has_tick() { @drop_selected() } else { @take_selected() }
 }
 
 pub fn App.add_level(edit self) {
@@ -192,7 +200,7 @@ pub fn App.go_to_next_mark(edit self) {
   current = @selected()
   next = marks.first_where(mark => current is some(pick) and pick.comes_before(mark)) else first
   @page = page_of(next) else panic("every pick was made on a page")
-  @row = @page.rows(@book).find(next) else panic("a pick's page offers it")
+  @row = @rows().find(next) else panic("a pick's page offers it")
 }
 
 pub fn App.ask_for_name(edit self) {

@@ -1,7 +1,7 @@
 import random
-import ./helpers { hero_with }
+import ./helpers { hero_with, wren }
 import ./rulebook_file
-import ./samples { random_book, random_hero }
+import ./samples { all_rows, random_book, random_hero }
 import ./sheet { sheet }
 
 fn app_with(levels: [Str]) -> App {
@@ -11,7 +11,12 @@ fn app_with(levels: [Str]) -> App {
 
 fn App.select(edit self, page: Page, name: Str) {
   @page = page
-  @row = page.rows(@book).find_where(pick => pick.name() == name) else panic("no {name}")
+  @row = @rows().find_where(pick => pick.name() == name) else panic("no {name}")
+}
+
+fn App.select_pick(edit self, pick: Pick) {
+  @page = page_of(pick) else panic("it has no page")
+  @row = @rows().find(pick) else panic("it has no row")
 }
 
 test "the pages run from the background to the sheet, with one for each later level" {
@@ -71,7 +76,7 @@ test "whatever is taken or dropped, a new pick counts and the sheet warns of eve
   var rng = random.new(seed)
   for _ in 0..40 {
     page = try rng.choice(pages(app.hero.level)[1..7])
-    pick = try rng.choice(page.rows(app.book))
+    pick = try rng.choice(page.rows(app.book, app.verdicts))
     app.select(page, pick.name())
     before = app.hero
     if rng.below(3) == 0 { app.drop_selected() } else { app.take_selected() }
@@ -89,10 +94,10 @@ test "for any rulebook, a new pick takes nothing from its own level, and can be 
   var rng = random.new(seed)
   book = random_book(edit rng)
   var app = App.new(book, random_hero(edit rng, book))
-  offered = pages(app.hero.level)[1..].flat_map(page => page.rows(book))
   for _ in 0..20 {
+    offered = all_rows(book, app.hero).filter(pick => not pick.is_background())
     pick = offered[rng.below(offered.size)]
-    app.select(try page_of(pick), pick.name())
+    app.select_pick(pick)
     before = app.verdicts
     app.take_selected()
     if app.verdicts == before { continue }
@@ -119,11 +124,11 @@ test "for any rulebook, a notice names just the picks that were lost, or else wo
   var rng = random.new(seed)
   book = random_book(edit rng)
   var app = App.new(book, random_hero(edit rng, book))
-  offered = pages(app.hero.level).flat_map(page => page.rows(book))
   for _ in 0..20 {
+    offered = all_rows(book, app.hero)
     is_drop = rng.below(2) == 0
     pick = rng.choice(if is_drop { app.hero.picks } else { offered }) else continue
-    app.select(try page_of(pick), pick.name())
+    app.select_pick(pick)
     app.notice = :quiet
     before = app.verdicts
     if is_drop { app.drop_selected() } else { app.take_selected() }
@@ -145,6 +150,14 @@ test "for any rulebook, a notice names just the picks that were lost, or else wo
       expect app.notice == :quiet
     }
   }
+}
+
+test "of two equal entries, the one on the selected row is removed" {
+  var app = app_with(["{wren}, -3 Inn, -1 Toll, -3 Inn"])
+  app.select(:first_level(:gear), `Expense "Inn"`)
+  app.drop_selected()
+  expect app.rows().last_items(2).map(pick => pick.name()) == [`Expense "Toll"`, `Expense "Inn"`]
+  expect app.notice == :info(`Legal again: Expense "Inn" (level 1).`)
 }
 
 test "a name that can't be printed is refused, and the old one is kept" {

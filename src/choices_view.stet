@@ -14,14 +14,13 @@ import ./wording
 const start_width = 20
 
 pub fn show(edit app: App, verdicts: [Verdict]) {
-  rows = app.page.rows(app.book)
+  rows = app.rows()
+  has_headings = app.page is :later_level(_) or rows.any(pick => pick.is_entry())
   ui.panel(title(app, verdicts), width: :fill, padding: (1, 0), () => {
     app.row = ui.list("choices", rows.size, app.row, index => {
       pick = rows[index]
       starts_section = index == 0 or rows[index - 1].section_title() != pick.section_title()
-      if starts_section and app.page is :later_level(_) {
-        ui.label(pick.section_title(), style: styles.accent)
-      }
+      if starts_section and has_headings { ui.label(pick.section_title(), style: styles.accent) }
 
       ui.with_size(height: :fixed(1), (columns, _) => {
         ui.styled_text(row(app.book, verdicts, pick, columns), wraps: false)
@@ -73,10 +72,12 @@ fn row(book: Rulebook, verdicts: [Verdict], pick: Pick, columns: Int) -> List<Ru
   label = label_of(book, verdicts, pick)
   (status, style) = status_of(book, verdicts, pick, columns - 1 - unicode.display_width(label))
 
-  // The padding gives way to a long status, and a long name gives way to a mark.
+  // The padding gives way to a long status, and a long name to a mark or an entry's coins.
   room = columns - 1 - unicode.display_width(status)
   var start = unicode.pad_end(label, room.clamp(0, start_width))
-  if mark_on(verdicts, pick) is not none { start = unicode.truncate(start, max(room, start_width)) }
+  if mark_on(verdicts, pick) is not none or pick.is_entry() {
+    start = unicode.truncate(start, max(room, start_width))
+  }
 
   [
     Run { text: "{start} ", style },
@@ -127,7 +128,10 @@ fn brief(problem: Problem, pick: Pick) -> Text {
 fn details(book: Rulebook, verdicts: [Verdict], pick: Pick) {
   match pick.action {
     :choice(choice) => choice_details(standing_before(book, verdicts, pick), choice)
-    :treasure(entry) | :expense(entry) => ui.label(entry.note, style: Style { italic: true })
+    :treasure(entry) | :expense(entry) => {
+      ui.label(entry.note, style: Style { italic: true })
+      ui.label("Press - to remove it.", style: styles.muted)
+    }
   }
 
   if mark_on(verdicts, pick) is some(problem) {

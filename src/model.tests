@@ -1,12 +1,11 @@
 // Compares a review with a plain model that's written from the spec, and keeps running totals.
 import random
 import ./hero { Hero }
-import ./page { pages }
 import ./pick { Pick }
 import ./review { offer, review, standing_at }
 import ./rulebook { Choice, Currency, Points, Rulebook }
 import ./rulebook_file
-import ./samples { random_book, random_entry, random_hero, with_entries }
+import ./samples { all_rows, random_book, random_entry, random_hero }
 
 // A pick's level, its part of that level, and its turn within the part.
 type Place = (Int, Int, Int)
@@ -147,7 +146,7 @@ test "a review agrees with the model at every level" (seed: u64, count: u8) {
 test "a review agrees with the model for any rulebook" (seed: u64) {
   var rng = random.new(seed)
   book = random_book(edit rng)
-  hero = with_entries(edit rng, random_hero(edit rng, book))
+  hero = random_hero(edit rng, book)
   expect_agreement(book, hero, hero.picks)
 }
 
@@ -179,9 +178,9 @@ fn offered_price(book: Rulebook, hero: Hero, pick: Pick) -> Int? {
   new.price
 }
 
-// Every row of every page, and a new entry at each level.
+// Every row that can be taken, and a new entry at each level.
 fn candidates(edit rng: random.Rng, book: Rulebook, hero: Hero) -> List<Pick> {
-  var all = pages(hero.level).flat_map(page => page.rows(book))
+  var all = all_rows(book, hero).filter(pick => not pick.is_entry())
   for level in 1..=hero.level { all.push(random_entry(edit rng, hero, level)) }
   all
 }
@@ -189,7 +188,7 @@ fn candidates(edit rng: random.Rng, book: Rulebook, hero: Hero) -> List<Pick> {
 test "every row of every page is offered as the model says, for any rulebook" (seed: u64) {
   var rng = random.new(seed)
   book = random_book(edit rng)
-  hero = with_entries(edit rng, random_hero(edit rng, book))
+  hero = random_hero(edit rng, book)
   verdicts = review(book, hero)
   for pick in candidates(edit rng, book, hero) {
     price: Int? = if offer(book, verdicts, pick) is :paid(amount) { amount } else { none }
@@ -200,7 +199,7 @@ test "every row of every page is offered as the model says, for any rulebook" (s
 test "a refusal never says that more is left than the level has, for any rulebook" (seed: u64) {
   var rng = random.new(seed)
   book = random_book(edit rng)
-  hero = with_entries(edit rng, random_hero(edit rng, book))
+  hero = random_hero(edit rng, book)
   verdicts = review(book, hero)
   for pick in candidates(edit rng, book, hero) {
     if offer(book, verdicts, pick) is :marked(:cannot_afford(currency, _, left)) {

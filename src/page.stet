@@ -1,5 +1,5 @@
 // The wizard's pages. Level 1 has one for each of its sections, and each later level has one.
-import ./pick { Pick }
+import ./pick { Pick, Verdict }
 import ./rulebook { Level, Rulebook, Section }
 
 const first_level_sections = [Section.background, Section.ability, Section.skill, Section.gear]
@@ -45,10 +45,12 @@ pub fn Page.title(self) -> Text {
   }
 }
 
-// The picks that this page offers, one for each row.
-pub fn Page.rows(self, book: Rulebook) -> List<Pick> {
+// The picks that this page offers or holds, one for each row, in the order in which they're judged.
+pub fn Page.rows(self, book: Rulebook, verdicts: [Verdict]) -> List<Pick> {
   level = @level() else return []
-  book.choices
-    .map(choice => Pick { level, action: :choice(choice) })
-    .filter(pick => page_of(pick) == self)
+  made = verdicts.filter(verdict => verdict.pick.level == level).map(verdict => verdict.pick)
+  all = made.filter(pick => pick.action is :treasure(_))
+    + book.choices.map(choice => Pick { level, action: :choice(choice) })
+    + made.filter(pick => pick.action is :expense(_))
+  all.filter(pick => page_of(pick) == self)
 }

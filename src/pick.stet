@@ -51,6 +51,9 @@ pub fn Pick.is_background(self) -> Bool {
 
 pub fn Pick.has_ranks(self) -> Bool { @action is :choice(choice) and choice.section.has_ranks }
 
+// Whether its row has a box to tick.
+pub fn Pick.has_tick(self) -> Bool { not @has_ranks() and not @is_entry() }
+
 // Why a pick isn't legal.
 pub type Problem =
   | no_more_ranks

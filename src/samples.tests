@@ -4,6 +4,7 @@ import random { Rng }
 import ./hero { Hero }
 import ./page { pages }
 import ./pick { Entry, Pick }
+import ./review { review }
 import ./rulebook { Level, Rulebook }
 import ./rulebook_file
 
@@ -89,8 +90,12 @@ pub fn random_book(edit rng: Rng) -> Rulebook {
 pub fn random_hero(edit rng: Rng, book: Rulebook) -> Hero {
   var hero = Hero.new()
   for _ in 1..book.levels.size { hero.add_level() }
-  offered = pages(hero.level).flat_map(page => page.rows(book))
+  offered = all_rows(book, hero)
   for _ in 0..rng.below(offered.size) { hero.add_pick(offered[rng.below(offered.size)]) }
+  for _ in 0..rng.below(3 * hero.level) {
+    hero.add_pick(random_entry(edit rng, hero, 1 + rng.below(hero.level)))
+  }
+
   hero
 }
 
@@ -101,10 +106,8 @@ pub fn random_entry(edit rng: Rng, hero: Hero, level: Level) -> Pick {
   Pick { level, action: if rng.below(3) == 0 { :treasure(entry) } else { :expense(entry) } }
 }
 
-pub fn with_entries(edit rng: Rng, take hero: Hero) -> Hero {
-  for _ in 0..rng.below(3 * hero.level) {
-    hero.add_pick(random_entry(edit rng, hero, 1 + rng.below(hero.level)))
-  }
-
-  hero
+// Every row of every one of the hero's pages.
+pub fn all_rows(book: Rulebook, hero: Hero) -> List<Pick> {
+  verdicts = review(book, hero)
+  pages(hero.level).flat_map(page => page.rows(book, verdicts))
 }

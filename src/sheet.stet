@@ -63,10 +63,15 @@ fn Sheet.warnings(edit self, book: Rulebook, hero: Hero, verdicts: [Verdict]) {
   if not lacks_background and verdicts.all(verdict => verdict.counts()) { return }
   @heading("Not ready to play")
   if lacks_background { @paragraph("  ! ", "No background has been chosen.") }
+
+  // Entries can share a note, and a warning about one mustn't disown another that counts.
+  entries = verdicts.filter(verdict => verdict.counts() and verdict.pick.is_entry())
+  paid = Set.of(entries.map(verdict => (verdict.pick.level, verdict.pick.name())))
   for Verdict { pick, outcome } in verdicts {
     if outcome is :marked(problem) {
       reason = wording.problem(problem, pick) + wording.had(problem)
-      prefix = wording.marked_part(problem, pick).map(part => "{part} of ") else ""
+      var prefix = wording.marked_part(problem, pick).map(part => "{part} of ") else ""
+      if paid.has((pick.level, pick.name())) { prefix = "One " }
       @paragraph("  ! ", "Level {pick.level}: {prefix}{pick.name()} doesn't count. It {reason}.")
     }
   }

@@ -96,6 +96,12 @@ test "each entry that counts has a line under its level, and one that's marked h
     """
 }
 
+test "a warning about an expense doesn't disown another with the same note" {
+  text = sheet_of(["{wren}, -3 Inn, -3 Inn"])
+  expect text.contains(`! Level 1: One Expense "Inn" doesn't count.`)
+  expect text.count(`Expense "Inn": -3 coins`) == 1
+}
+
 test "a long note is wrapped to the width of the sheet" {
   text = sheet_of([wren, "+1 {"very ".repeat(30)}long"])
   expect text.count("very") == 30 and text.lines().all(line => line.size <= page_width)
@@ -130,11 +136,16 @@ test "for any rulebook, a marked pick adds a warning to the sheet, and nothing e
   expect without_warnings(text) == without_warnings(sheet(book, legal))
   expect not sheet(book, legal).contains("doesn't count")
   for pick in marks {
-    openings: List<Text> = if pick.has_ranks() { ["A rank of "] } else { ["", "A repeat of "] }
+    openings: List<Text> = if pick.has_ranks() {
+      ["A rank of "]
+    } else {
+      ["", if pick.is_entry() { "One " } else { "A repeat of " }]
+    }
 
     warnings =
       openings.map(opening => "  ! Level {pick.level}: {opening}{pick.name()} doesn't count.")
-    expect warnings.sum(warning => Int(text.count(warning))) == marks.count(other => other == pick)
+    expect warnings.sum(warning => Int(text.count(warning)))
+      == marks.count(other => other.level == pick.level and other.name() == pick.name())
   }
 }
 

@@ -1,12 +1,12 @@
 // A Session runs the view with no terminal.
 import random
-import ./helpers { hero_with }
+import ./helpers { hero_with, wren }
 import ./hero { Hero }
 import ./pick { Pick }
 import ./review { is_met, offer, review }
 import ./rulebook { Choice, Currency, Rulebook }
 import ./rulebook_file
-import ./samples { random_book, random_hero }
+import ./samples { all_rows, random_book, random_hero }
 
 const down = "\x1b[B"
 const right = "\x1b[C"
@@ -131,7 +131,7 @@ test "a need isn't ticked by gear that's lower on the page, but is from the next
 fn page_with(book: Rulebook, hero: Hero, pick: Pick) -> Text {
   var player = Player { app: App.new(book, hero), session: ui.Session.new((100, 30)) }
   while player.app.page != page_of(pick) { player.app.turn_page(1) }
-  player.app.row = player.app.page.rows(book).find(pick) else panic("its page offers it")
+  player.app.row = player.app.rows().find(pick) else panic("its page offers it")
   player.press("").lines()[2..].join("\n")
 }
 
@@ -144,7 +144,7 @@ test "a page looks the same whatever the hero gains at later levels" (seed: u64)
   var rng = random.new(seed)
   book = random_book(edit rng)
   hero = random_hero(edit rng, book)
-  offered = pages(hero.level - 1).flat_map(page => page.rows(book))
+  offered = all_rows(book, hero).filter(pick => pick.level < hero.level)
   for _ in 0..4 {
     pick = offered[rng.below(offered.size)]
     expect page_with(book, hero, pick) == page_with(book, cut_back(hero, pick.level), pick)
@@ -155,7 +155,7 @@ test "a choice's needs are ticked by what's above it, and nothing else" (seed: u
   var rng = random.new(seed)
   book = random_book(edit rng)
   hero = random_hero(edit rng, book)
-  for pick in pages(hero.level).flat_map(page => page.rows(book)) {
+  for pick in all_rows(book, hero) {
     :choice(choice) = pick.action else continue
     if choice.needs.is_empty() { continue }
     var earlier = cut_back(hero, pick.level)
@@ -174,11 +174,23 @@ test "a choice's needs are ticked by what's above it, and nothing else" (seed: u
 }
 
 fn expect_row(line: Str, app: App, pick: Pick) {
-  :choice(choice) = pick.action else return
-  Choice { name, section, .. } = choice.value
+  is_marked = marked(app.verdicts).has(pick)
+  expect line.contains(" ! ") == is_marked
+  match pick.action {
+    :choice(choice) => expect_choice_row(line, app, pick, choice)
+    :treasure(entry) => expect line.contains(entry.note) and line.contains(" +{entry.coins} coin")
+    :expense(entry) => {
+      expect line.contains(entry.note)
+      expect line.contains(if is_marked { " costs {entry.coins}," } else { " -{entry.coins} coin" })
+    }
+  }
+}
+
+fn expect_choice_row(line: Str, app: App, pick: Pick, choice: Choice) {
+  Choice { name, section, .. } = choice
   held = app.hero.picks.count(other => other == pick)
   is_marked = marked(app.verdicts).has(pick)
-  expect line.contains(name) and line.contains(" ! ") == is_marked
+  expect line.contains(name)
   if held > 0 {
     expect line.contains(if section.has_ranks { "+{held} {name}" } else { "[x] {name}" })
   }
@@ -196,7 +208,9 @@ fn expect_row(line: Str, app: App, pick: Pick) {
 }
 
 fn is_heading(line: Str) -> Bool {
-  ["Abilities", "Skills", "Talents", "Gear"].any(title => line.starts_with("│ {title} "))
+  ["Treasure", "Abilities", "Skills", "Talents", "Gear", "Expenses"].any(
+    title => line.starts_with("│ {title} ")
+  )
 }
 
 test "every page shows its marks, and each row its price or what's in its way" (seed: u64) {
@@ -208,7 +222,7 @@ test "every page shows its marks, and each row its price or what's in its way" (
   for index, page in pages(hero.level) {
     screen = player.press(if index == 0 { "" } else { right })
     lines = screen.lines()
-    rows = page.rows(book)
+    rows = player.app.rows()
     expect lines[0].contains("! {marks.size} marked") == not marks.is_empty()
     expect lines[1].contains("{short_title(page)}!") == rows.any(pick => marks.has(pick))
     shown = lines[3..].map(line => line.cut_text("││").0).filter(line => not is_heading(line))
@@ -223,6 +237,18 @@ test "each key that takes or drops does so for a tick and for a rank" {
   _ = player.press("{keys}{right}{keys}")
   expect player.app.hero
     == hero_with(player.app.book, ["Wrecker,".repeat(ticks) + "Might,".repeat(ranks)])
+}
+
+test "only the keys that drop do anything to an entry" {
+  (keys, rest) = each(("+= \r", "+10 Wreck"), ("-", ""), ("\x7f", ""))
+  var player = Player(["+10 Wreck"])
+  _ = player.press("{right.repeat(3)}{keys}")
+  expect player.app.hero == hero_with(player.app.book, [rest])
+}
+
+test "a long note doesn't push the coins off its row" {
+  var player = Player([wren, "+1000000 {each("W", "灯").repeat(60)}"])
+  expect player.press(right.repeat(4)).lines()[4].contains(" +1,000,000 coins")
 }
 
 test "a number opens to show its parts, as they are at the page's level" {
