@@ -53,7 +53,7 @@
 - A sold item gives no bonus and meets no need. Choices at the sale's level or later that needed it
   are marked, and don't prevent the sale. It can be bought again at full price, even at that level.
 - Treasure and expenses are recorded on the Gear page and on later levels' pages. Each is from 1 to
-  1,000,000 coins, typed as digits alone, with a note of one printable line that isn't blank.
+  1,000,000 coins, with or without its commas, and has a note of one printable line that isn't blank.
 - Each entry has its own row, even if it equals another. The keys that drop a choice remove it, and
   Space, Enter and + leave it alone.
 - A new expense is refused if its level can't spare the coins. So is gear that needs the coins of an

@@ -3,7 +3,7 @@ import unicode
 import ./guarantees { later_levels_change_nothing, offers_are_honored }
 import ./hero { Hero, agree_up_to, times }
 import ./page { Page, page_of, pages }
-import ./pick { Pick, Verdict }
+import ./pick { Coins, Entry, EntryKind, Pick, Verdict }
 import ./review { offer, review, standing_at }
 import ./rulebook { Level, Line, Rulebook }
 import ./wording
@@ -11,7 +11,7 @@ import ./wording
 // What came of the last key.
 pub type Notice = quiet | info(Text) | warning(Text)
 
-pub type Dialog = parts | remove_level | name | help
+pub type Dialog = parts | remove_level | name | entry(EntryKind) | help
 
 // The hero before a change, and where the player was.
 data Snapshot { hero: Hero, page: Page, row: Size }
@@ -25,6 +25,8 @@ pub type App {
   pub number_row: Size = 0,
   pub dialog: Dialog? = none,
   pub typed_name: Text = "",
+  pub typed_coins: Text = "",
+  pub typed_note: Text = "",
   pub notice: Notice = :quiet,
   history: List<Frozen<Snapshot>> = [],  // The App is copied for each key, so these are shared.
 }
@@ -150,6 +152,55 @@ pub fn App.toggle_selected(edit self) {
 
   pick = @selected() else return
   if @hero.picks.has(pick) and pick.has_tick() { @drop_selected() } else { @take_selected() }
+}
+
+pub fn App.ask_for_entry(edit self, kind: EntryKind) {
+  if @page.has_entries() {
+    (@typed_coins, @typed_note, @dialog) = ("", "", :entry(kind))
+  } else {
+    @notice = :warning("Record {kind.noun} on the Gear page, or on a later level's.")
+  }
+}
+
+// Returns the coins that were typed, or says why they're refused.
+pub fn App.accept_coins(edit self) -> Coins? {
+  coins = parse_coins(unicode.trim(@typed_coins))
+  if coins is none {
+    @notice = :warning("The coins must be a whole number from 1 to 1,000,000.")
+  }
+
+  coins
+}
+
+// Commas have to be where the program would print them, so that "2,5" isn't read as 25.
+fn parse_coins(typed: Str) -> Coins? {
+  number = try typed.replace(",", "").parse_digits(10)
+  if typed.has(',') and typed != number.with_commas() { return none }
+  Coins.of(number)
+}
+
+// Records what was typed, and selects its row. If it's refused, the dialog stays open.
+pub fn App.accept_entry(edit self, kind: EntryKind, coins: Coins) {
+  claim if (old @page).level() is some(level) { same_below(old self, self, level) }
+  claim every other in old @hero.picks {
+    times(@hero.picks, other) >= times(old @hero.picks, other)
+  }
+
+  level = @page.level() else panic("entries are only asked for on a level's page")
+  note = Line.of(copy unicode.trim(@typed_note)) else {
+    @notice = :warning("The note must be one line of printable text, and can't be blank.")
+    return
+  }
+
+  pick = Pick { level, action: kind.action(Entry { coins, note, serial: @hero.next_serial() }) }
+  if offer(@book, @verdicts, pick) is :marked(problem) {
+    @notice = :warning("That expense {wording.problem(problem, pick)}.")
+    return
+  }
+
+  @change(hero => hero.add_pick(pick))
+  @dialog = none
+  @row = @rows().find(pick) else panic("an entry has a row")
 }
 
 pub fn App.add_level(edit self) {

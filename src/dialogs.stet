@@ -1,6 +1,7 @@
 // The dialogs that can be opened from any page.
 import extra/term_ui as ui
 import ./app { App }
+import ./pick { EntryKind }
 import ./styles
 
 const keys: List<(Text, Text)> = [
@@ -8,6 +9,7 @@ const keys: List<(Text, Text)> = [
   ("↑ ↓", "Move"),
   ("+ -", "Take or drop a choice, or one rank"),
   ("Space", "Take a choice, or drop one that's ticked"),
+  ("t e", "Record treasure or an expense, which - removes"),
   ("Tab", "Go to the numbers, where Enter opens one"),
   ("l x", "Add a level, or remove the last"),
   ("m", "Go to the next marked choice"),
@@ -47,6 +49,33 @@ pub fn name(edit app: App) {
     ui.label("Enter accept  Esc cancel", style: styles.muted, align: :right)
     if ui.is_pressed(:escape) { app.dialog = none }
   })
+}
+
+pub fn entry(edit app: App, kind: EntryKind) {
+  ui.dialog("entry", "Record {kind.noun}", () => {
+    if field("Coins", edit app.typed_coins) and app.accept_coins() is not none { ui.focus("Note") }
+    if field("Note", edit app.typed_note) {
+      if app.accept_coins() is some(coins) {
+        app.accept_entry(kind, coins)
+      } else {
+        ui.focus("Coins")
+      }
+    }
+
+    ui.label("Enter accept  Tab other field  Esc cancel", style: styles.muted, align: :right)
+    if ui.is_pressed(:escape) { app.dialog = none }
+  })
+}
+
+// Returns true when Enter is pressed in the field.
+fn field(title: Str, edit typed: Text) -> Bool {
+  var is_entered = false
+  ui.row(() => {
+    ui.label(title, style: styles.accent, width: :fixed(7))
+    is_entered = ui.text_input(title, edit typed)
+  })
+
+  is_entered
 }
 
 pub fn remove_level(edit app: App) {

@@ -37,6 +37,8 @@ pub fn Page.level(self) -> Level? {
   }
 }
 
+pub fn Page.has_entries(self) -> Bool { self is :first_level(:gear) | :later_level(_) }
+
 pub fn Page.title(self) -> Text {
   match self {
     :first_level(section) => section.title

@@ -8,6 +8,18 @@ pub data Entry { coins: Coins, note: Line, serial: Size }
 
 pub type Action = treasure(Entry) | choice(Frozen<Choice>) | expense(Entry)
 
+pub table EntryKind | noun: Str {
+  treasure          | "treasure"
+  expense           | "an expense"
+}
+
+pub fn EntryKind.action(self, take entry: Entry) -> Action {
+  match self {
+    :treasure => :treasure(entry)
+    :expense => :expense(entry)
+  }
+}
+
 pub data Pick { level: Level, action: Action }
 
 // Picks are checked level by level, and within a level each in its turn.

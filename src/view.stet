@@ -6,7 +6,7 @@ import ./choices_view
 import ./dialogs
 import ./numbers_view
 import ./page { Page, page_of, pages }
-import ./pick { Verdict }
+import ./pick { EntryKind, Verdict }
 import ./review { standing_at }
 import ./rulebook { Level }
 import ./sheet { sheet }
@@ -40,6 +40,13 @@ pub fn show(edit app: App) {
     ui.focus("choices")
   }
 
+  for (key, kind) in [('t', EntryKind.treasure), ('e', EntryKind.expense)] {
+    if ui.is_pressed(:char(key)) {
+      app.ask_for_entry(kind)
+      ui.focus("choices")
+    }
+  }
+
   if ui.is_pressed(:char('n')) { app.ask_for_name() }
   if ui.is_pressed(:char('u')) { app.undo() }
   if ui.is_pressed(:char('?')) { app.dialog = :help }
@@ -47,6 +54,7 @@ pub fn show(edit app: App) {
   match app.dialog {
     some(:remove_level) => dialogs.remove_level(edit app)
     some(:name) => dialogs.name(edit app)
+    some(:entry(kind)) => dialogs.entry(edit app, kind)
     some(:help) => dialogs.help(edit app)
     some(:parts) | none => {}  // The page draws a number's parts.
   }

@@ -2,7 +2,7 @@
 import random
 import ./helpers { hero_with, wren }
 import ./hero { Hero }
-import ./pick { Pick }
+import ./pick { Entry, Pick }
 import ./review { is_met, offer, review }
 import ./rulebook { Choice, Currency, Rulebook }
 import ./rulebook_file
@@ -239,6 +239,75 @@ test "each key that takes or drops does so for a tick and for a rank" {
     == hero_with(player.app.book, ["Wrecker,".repeat(ticks) + "Might,".repeat(ranks)])
 }
 
+// The coins at the hero's level, as "spent + left = earned".
+fn Player.coins(self) -> Text {
+  standing = standing_at(@app.book, @app.verdicts, @app.hero.level)
+  "{standing.spent(:coin)} + {standing.left(:coin)} = {standing.earned(:coin)}"
+}
+
+// Goes to a level's page, or level 1's Gear page, and selects the row with this name.
+fn Player.select(edit self, level: Level, name: Str) {
+  _ = @press(left.repeat(12) + right.repeat(level + 2))
+  @app.row = @app.rows().find_where(pick => pick.name() == name) else panic("there's no {name}")
+}
+
+fn Player.press_on(edit self, level: Level, name: Str, keys: Str) -> Text {
+  @select(level, name)
+  @press(keys)
+}
+
+test "treasure pays for expenses, which are marked without it" {
+  var player = Player([wren])
+  expect player.press("{right.repeat(3)}e6\rInn\r").contains("expense costs 6 coins, with 5 left.")
+  _ = player.press("\x1b")
+  screen = player.press("t10\rWreck\re6\rInn\re6\rInn\r")
+  expect screen.count("Inn              -6 coins") == 2 and player.app.rows().size == 16 + 3
+  expect player.coins() == "37 + 3 = 40"
+  expect player.press_on(1, "Felt Boots", "+").contains("Felt Boots costs 7 coins, with 3 left.")
+
+  expect player.press_on(1, `Treasure "Wreck"`, "-").contains("! 2 marked")
+  expect player.coins() == "25 + 5 = 30"
+  expect player.press("mm").count("Inn              ! costs 6, have 5") == 2
+}
+
+test "coins that aren't whole or are out of range are refused, whichever field is accepted" {
+  typed = each("0", "2.5", "1000001", "", "-3", "ten", "2,5", "1 0", "99999999999999999999")
+  var player = Player([wren, ""])
+  screen = player.press("{right.repeat(4)}{each("t", "e")}{typed}{each("\r", "\tInn\r")}")
+  expect screen.contains("The coins must be a whole number from 1 to 1,000,000.")
+  expect player.session.focused_name() == "Coins" and player.coins() == "25 + 20 = 45"
+}
+
+test "coins at either limit are accepted" {
+  (typed, coins) = each(("1", 1), (" 1000000 ", 1_000_000), ("1,000,000", 1_000_000))
+  var player = Player([""])
+  _ = player.press("{right.repeat(3)}t{typed}\r quill, lux \r")
+  expect player.app.selected()?.action == :treasure(Entry { coins, note: "quill, lux", serial: 0 })
+}
+
+test "a note that's blank or can't be printed is refused" {
+  var player = Player([wren])
+  _ = player.press("{right.repeat(3)}{each("t", "e")}1\r")
+  player.app.typed_note = each("", "  ", "\u{a0}", "\u{200b}", "a\nb", "a\u{202e}b")
+  expect player.press("\r").contains("The note must be one line of printable text")
+  expect player.coins() == "25 + 5 = 30"
+}
+
+test "entries are listed in the order made, and a new one is selected" {
+  var player = Player([wren, ""])
+  _ = player.press("{right.repeat(4)}\te2\rZ\rt9\rY\re1\rA\re3\rGone\r-t1\rB\re1\rM\r")
+  expect player.app.rows().filter(pick => pick.is_entry()).map(pick => pick.name())
+    == [`Treasure "Y"`, `Treasure "B"`, `Expense "Z"`, `Expense "A"`, `Expense "M"`]
+  expect player.app.selected()?.name() == `Expense "M"`
+}
+
+test "the other pages say where entries are recorded" {
+  var player = Player([wren])
+  expect player.press("{right.repeat(each(0, 1, 2, 4))}t")
+    .contains("Record treasure on the Gear page")
+  expect player.app.dialog is none
+}
+
 test "only the keys that drop do anything to an entry" {
   (keys, rest) = each(("+= \r", "+10 Wreck"), ("-", ""), ("\x7f", ""))
   var player = Player(["+10 Wreck"])
@@ -416,6 +485,9 @@ const some_keys = [
   "n",
   "u",
   "?",
+  "t",
+  "e",
+  "7\rInn\r",
 ]
 
 test "any keys, on a screen of any size, can be undone" (seed: u64, columns: u8, rows: u8) {
