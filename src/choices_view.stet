@@ -3,7 +3,7 @@ import unicode
 import extra/term_ui as ui
 import extra/tui { Run, Style }
 import ./app { App }
-import ./pick { Pick, Problem, Verdict }
+import ./pick { Pick, Problem, Sale, Verdict }
 import ./review { is_met, offer, standing_at, standing_before }
 import ./rulebook { Choice, Rulebook }
 import ./standing { Standing }
@@ -64,6 +64,7 @@ fn label_of(book: Rulebook, verdicts: [Verdict], pick: Pick) -> Text {
       "{box.pad_start(3)} {choice.name} {pips(rank)}"
     }
     :choice(choice) => "{tick} {choice.name}"
+    :sale(Sale { item }) => "{tick} {item.name}"
     :treasure(entry) | :expense(entry) => "    {entry.note}"
   }
 }
@@ -100,6 +101,7 @@ fn status_of(book: Rulebook, verdicts: [Verdict], pick: Pick, room: Int) -> (Tex
       :paid(price) => (pick.currency().quantity(price), style)
       :marked(problem) => (brief(problem, pick), if is_taken { style } else { styles.muted })
     }
+    :sale(sale) => (wording.coins(sale.coins()), style)
     :treasure(entry) => (wording.coins(entry.coins), style)
     :expense(entry) => (wording.coins(0 - entry.coins), style)
   }
@@ -118,16 +120,27 @@ fn pips(rank: Size) -> Text {
 
 fn brief(problem: Problem, pick: Pick) -> Text {
   match problem {
-    :no_more_ranks => if pick.has_ranks() { "top rank" } else { "already yours" }
+    :no_more_ranks => if pick.has_ranks() {
+      "top rank"
+    } else if pick.action is :sale(_) {
+      "already sold"
+    } else {
+      "already yours"
+    }
     :above_max_rank(most) => "rank limit {most}"
     :unmet(need, _) => "needs {wording.need(need)}"
     :cannot_afford(_, price, left) => "costs {price}, have {left}"
+    :not_owned => "not owned"
   }
 }
 
 fn details(book: Rulebook, verdicts: [Verdict], pick: Pick) {
   match pick.action {
     :choice(choice) => choice_details(standing_before(book, verdicts, pick), choice)
+    :sale(Sale { item }) => {
+      ui.label("Sells for half of its price of {item.prices[0]}.", style: Style { italic: true })
+      ui.text(wording.effects(item).join(", "))
+    }
     :treasure(entry) | :expense(entry) => {
       ui.label(entry.note, style: Style { italic: true })
       ui.label("Press - to remove it.", style: styles.muted)

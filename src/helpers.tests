@@ -1,13 +1,17 @@
 import ./hero { Hero }
-import ./pick { Action, Entry, Pick }
+import ./pick { Action, Entry, Pick, Sale }
 import ./rulebook { Level, Rulebook }
 
-// The text is a choice's name, treasure such as "+10 Wreck", or an expense such as "-6 Inn".
+pub const lantern_coast: [u8] = embed "lantern_coast.json"
+
+// The text is a choice's name, or is like "Sale of Sling", "+10 Wreck" or "-6 Inn".
 pub fn pick_of(book: Rulebook, level: Level, text: Str, serial: Size = 0) -> Pick {
   (first, rest) = text.cut(' ')
   action: Action = if first.to_int() is some(change) and rest is some(note) {
     entry = Entry { coins: change.abs(), note, serial }
     if change > 0 { :treasure(entry) } else { :expense(entry) }
+  } else if text.strip_prefix("Sale of ") is some(name) {
+    :sale(Sale { item: book.choice(name) else panic("there's no {name}") })
   } else {
     :choice(book.choice(text) else panic("there's no {text}"))
   }

@@ -3,7 +3,7 @@ import io
 import json { Json }
 import ./hero { Hero }
 import ./page { page_of }
-import ./pick { Action, Coins, Entry, Pick }
+import ./pick { Action, Coins, Entry, Pick, Sale }
 import ./rulebook { Level, Line, Rulebook }
 
 data Saved {
@@ -11,11 +11,13 @@ data Saved {
   name: Line? = none,
   levels: List<List<Line>>,  // The names of the choices made at each level, once for each rank.
   treasure: List<SavedEntry> = [],
+  sales: List<SavedSale> = [],
   expenses: List<SavedEntry> = [],
 }
 
 // A level's entries are listed in the order made, so their serials aren't saved.
 data SavedEntry { level: Level, coins: Coins, note: Line }
+data SavedSale { level: Level, item: Line }
 
 Saved is Json { is_saved = true }
 
@@ -87,6 +89,7 @@ fn encode(book: Rulebook, hero: Hero) -> Text {
   for Pick { level, action } in hero.picks {
     match action {
       :treasure(Entry { coins, note, .. }) => saved.treasure.push(SavedEntry { level, coins, note })
+      :sale(Sale { item }) => saved.sales.push(SavedSale { level, item: item.name })
       :choice(choice) => saved.levels[level - 1].push(choice.name)
       :expense(Entry { coins, note, .. }) => saved.expenses.push(SavedEntry { level, coins, note })
     }
@@ -114,6 +117,12 @@ fn decode(book: Rulebook, contents: [u8]) -> Hero {
       choice = book.choice(name) else fail Unusable { reason: "the rulebook has no {name}" }
       restore(edit hero, hero.level, :choice(choice))
     }
+  }
+
+  for SavedSale { level, item } in saved.sales {
+    choice = book.choice(item) else fail Unusable { reason: "the rulebook has no {item}" }
+    if not choice.can_be_sold() { fail Unusable { reason: "{item} can't be sold" } }
+    restore(edit hero, level, :sale(Sale { item: choice }))
   }
 
   for serial, SavedEntry { level, coins, note } in saved.treasure {

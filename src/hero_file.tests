@@ -57,7 +57,23 @@ test "any entries read back the same, in the order made, and equal ones stay apa
   expect found.picks.all(pick => found.picks.count(other => other == pick) == 1)
 }
 
-test "a hero from before there were entries reads the same" {
+test "sales read back the same, whether or not they count" {
+  book = rulebook_file.built_in()
+  hero = hero_with(book, ["Sling", "Sale of Sling, Sling, Sale of Hagstone", "Sale of Sling"])
+  expect decode(book, encode(book, hero)) == hero
+}
+
+test "a sale that no page could offer is refused" {
+  (sale, reason) = each(
+    (`{"level": 1, "item": "Sling"}`, "Sale of Sling isn't offered at level 1"),
+    (`{"level": 3, "item": "Sling"}`, "Sale of Sling isn't offered at level 3"),
+    (`{"level": 2, "item": "Brawler"}`, "Brawler can't be sold"),
+    (`{"level": 2, "item": "Lute"}`, "the rulebook has no Lute"),
+  )
+  expect refusal("[[], []], \"sales\": [{sale}]") == reason
+}
+
+test "a hero from before there were sales and entries reads the same" {
   book = rulebook_file.built_in()
   expect decode(book, `{"rulebook": "Lantern Coast", "levels": [["Wrecker", "Sling"], ["Might"]]}`)
     == hero_with(book, ["Wrecker, Sling", "Might"])

@@ -1,9 +1,9 @@
 // Compares a review with a plain model that's written from the spec, and keeps running totals.
 import random
 import ./hero { Hero }
-import ./pick { Pick }
+import ./pick { Pick, Sale }
 import ./review { offer, review, standing_at }
-import ./rulebook { Choice, Currency, Points, Rulebook }
+import ./rulebook { Bonus, Choice, Currency, Points, Rulebook }
 import ./rulebook_file
 import ./samples { all_rows, random_book, random_entry, random_hero }
 
@@ -13,6 +13,7 @@ type Place = (Int, Int, Int)
 fn place_of(pick: Pick) -> Place {
   match pick.action {
     :treasure(entry) => (pick.level, 1, entry.serial)
+    :sale(Sale { item }) => (pick.level, 2, item.position)
     :choice(choice) => (pick.level, 3, choice.position)
     :expense(entry) => (pick.level, 4, entry.serial)
   }
@@ -24,7 +25,8 @@ data Payment { place: Place, purse: Int, price: Int, remainder: Int }
 type Model {
   level: Int = 0,
   ranks: Map<Text, Int> = Map(),
-  largest: Map<(Text, Text), Int> = Map(),  // by stat and kind
+  bonuses: Map<Text, List<Bonus>> = Map(),  // by the choice that gives them
+  prices_paid: Map<Text, Int> = Map(),
   earned: [Int; 4] = [0; 4],
   left: [Int; 4] = [0; 4],
   payments: List<Payment> = [],
@@ -38,11 +40,14 @@ fn Model.earn(edit self, points: Points) {
 }
 
 fn Model.score(self, book: Rulebook, name: Str) -> Int {
-  var total = @ranks.get(name) else 0
-  for (stat, _), amount in @largest {
-    if stat == name { total += amount }
+  var largest = Map<Text, Int>()
+  for bonus in @bonuses.values().flat_map(given => given) {
+    if bonus.to == name {
+      largest[bonus.kind] = max(largest.get(bonus.kind) else 0, bonus.amount)
+    }
   }
 
+  var total = (@ranks.get(name) else 0) + largest.values().sum()
   for stat in book.stats {
     if stat.name != name { continue }
     total += stat.base + stat.per_level * @level
@@ -62,6 +67,12 @@ fn Model.do_if_legal(edit self, book: Rulebook, pick: Pick) -> Bool {
     :treasure(entry) => {
       @pay(place_of(pick), 3, 0)
       @earn(Points { coin: entry.coins })
+    }
+    :sale(Sale { item }) => {
+      _ = @ranks.swap_remove(item.name) else return false
+      _ = @bonuses.swap_remove(item.name)
+      @pay(place_of(pick), 3, 0)
+      @earn(Points { coin: (@prices_paid.get(item.name) else panic("it was bought")) / 2 })
     }
     :choice(choice) => return @take_if_legal(book, choice.value, place_of(pick))
     :expense(entry) => {
@@ -94,11 +105,8 @@ fn Model.take_if_legal(edit self, book: Rulebook, choice: Choice, place: Place) 
   @ranks[choice.name] = rank + 1
   @pay(place, purse, choice.prices[rank])
   @earn(choice.grants)
-  for bonus in choice.bonuses {
-    edit largest = @largest.get_or_insert((bonus.to, bonus.kind), 0)
-    largest = max(largest, bonus.amount)
-  }
-
+  @bonuses[choice.name] = choice.bonuses
+  @prices_paid[choice.name] = choice.prices[rank]
   true
 }
 

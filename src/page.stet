@@ -17,6 +17,7 @@ pub fn pages(hero_level: Level) -> List<Page> {
 pub fn page_of(pick: Pick) -> Page? {
   match pick.action {
     :choice(choice) => page_with(choice.section, pick.level)
+    :sale(_) => if pick.level == 1 { none } else { :later_level(pick.level) }
     :treasure(_) | :expense(_) => page_with(:gear, pick.level)
   }
 }

@@ -6,7 +6,11 @@ pub type Coins = Int where 1 <= it <= 1_000_000
 // Treasure or an expense. The serial rises in the order made, and tells equal entries apart.
 pub data Entry { coins: Coins, note: Line, serial: Size }
 
-pub type Action = treasure(Entry) | choice(Frozen<Choice>) | expense(Entry)
+pub data Sale { item: Frozen<Choice> } where item.can_be_sold()
+
+pub fn Sale.coins(self) -> Amount { @item.prices[0] / 2 }
+
+pub type Action = treasure(Entry) | sale(Sale) | choice(Frozen<Choice>) | expense(Entry)
 
 pub table EntryKind | noun: Str {
   treasure          | "treasure"
@@ -30,14 +34,16 @@ pub fn Pick.comes_before(self, other: Pick) -> Bool {
 fn Action.turn(self) -> (Int, Int) {
   match self {
     :treasure(entry) => (0, entry.serial)
-    :choice(choice) => (1, choice.position)
-    :expense(entry) => (2, entry.serial)
+    :sale(Sale { item }) => (1, item.position)
+    :choice(choice) => (2, choice.position)
+    :expense(entry) => (3, entry.serial)
   }
 }
 
 pub fn Pick.name(self) -> Text {
   match @action {
     :treasure(entry) => "Treasure \"{entry.note}\""
+    :sale(Sale { item }) => "Sale of {item.name}"
     :choice(choice) => choice.name
     :expense(entry) => "Expense \"{entry.note}\""
   }
@@ -46,6 +52,7 @@ pub fn Pick.name(self) -> Text {
 pub fn Pick.section_title(self) -> Str {
   match @action {
     :treasure(_) => "Treasure"
+    :sale(_) => "Sales"
     :choice(choice) => choice.section.title
     :expense(_) => "Expenses"
   }
@@ -72,6 +79,7 @@ pub type Problem =
   | above_max_rank(Amount)
   | unmet(need: Need, had: Int?)  // `had` is the hero's score, if that's what was needed.
   | cannot_afford(currency: Currency, price: Amount, left: Int)
+  | not_owned
 
 pub type Outcome = paid(Amount) | marked(Problem)
 
@@ -88,6 +96,7 @@ pub fn Verdict.grant(self, currency: Currency) -> Amount {
   if not @counts() { return 0 }
   match @pick.action {
     :treasure(entry) => if currency is :coin { entry.coins } else { 0 }
+    :sale(sale) => if currency is :coin { sale.coins() } else { 0 }
     :choice(choice) => choice.grants.of(currency)
     :expense(_) => 0
   }
@@ -95,4 +104,8 @@ pub fn Verdict.grant(self, currency: Currency) -> Amount {
 
 pub fn Verdict.takes(self, name: Str) -> Bool {
   @counts() and @pick.action is :choice(choice) and choice.name == name
+}
+
+pub fn Verdict.sells(self, name: Str) -> Bool {
+  @counts() and @pick.action is :sale(Sale { item }) and item.name == name
 }

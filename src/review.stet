@@ -1,6 +1,6 @@
 // Decides which of a hero's picks are legal, by replaying them in order from the start.
 import ./hero { Hero }
-import ./pick { Action, Coins, Outcome, Pick, Problem, Verdict }
+import ./pick { Action, Coins, Outcome, Pick, Problem, Sale, Verdict }
 import ./rulebook { Choice, Currency, Level, Need, Rulebook }
 import ./standing { Standing, balance }
 
@@ -37,6 +37,7 @@ spec fn is_true_of(problem: Problem, standing: Standing, choice: Choice) -> Bool
       and choice.prices.get(rank) == price
       and left == balance(standing.book, standing.level, standing.history, currency)
       and left < price
+    :not_owned => false
   }
 }
 
@@ -61,6 +62,18 @@ fn judge_choice(standing: Standing, choice: Choice) -> Outcome {
   :paid(price)
 }
 
+// A sale costs nothing. What it earns is its verdict's grant.
+fn judge_sale(standing: Standing, item: Frozen<Choice>) -> Outcome {
+  claim (result is :paid(_)) == standing.holdings().has(item)
+  claim if result is :paid(price) { price == 0 }
+
+  if standing.holdings().has(item) { return :paid(0) }
+  is_repeat = standing.history.any(
+    verdict => verdict.pick.level == standing.level and verdict.sells(item.name)
+  )
+  :marked(if is_repeat { :no_more_ranks } else { :not_owned })
+}
+
 fn judge_expense(standing: Standing, coins: Coins) -> Outcome {
   // It's paid in full, or not at all.
   spec purse = balance(standing.book, standing.level, standing.history, :coin)
@@ -78,6 +91,7 @@ fn judge_expense(standing: Standing, coins: Coins) -> Outcome {
 pub fn judge(standing: Standing, action: Action) -> Outcome {
   match action {
     :treasure(_) => :paid(0)
+    :sale(Sale { item }) => judge_sale(standing, item)
     :choice(choice) => judge_choice(standing, choice)
     :expense(entry) => judge_expense(standing, entry.coins)
   }

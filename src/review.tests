@@ -111,3 +111,17 @@ test "new gear can't take the coins of an expense that counts at its level" {
   expect offered([wren, "-20 Boat"], 1, "-5 Inn") == :paid(5)
   expect offered(["{wren}, -3 Inn"], 1, "-3 Inn") == :marked(:cannot_afford(:coin, 3, 2))
 }
+
+test "a sold item meets no need from the level of its sale, but earlier choices still count" {
+  belt = ["Might", "", "Whalebone Belt", "Brawler"]
+  expect marks(belt + ["Sale of Whalebone Belt"]).is_empty()
+  expect marks(belt + ["Armor Drill, Sale of Whalebone Belt"])
+    == [(5, "Armor Drill", :unmet(:score("Might", 2), 1))]
+}
+
+test "each purchase is sold once, and not before the next level" {
+  expect marks(["Sling", "Sale of Sling, Sling", "Sale of Sling"]).is_empty()
+  expect marks(["Sling", "Sale of Sling", "Sale of Sling"]) == [(3, "Sale of Sling", :not_owned)]
+  expect marks(["Sling", "Sale of Sling, Sale of Sling"]) == [(2, "Sale of Sling", :no_more_ranks)]
+  expect marks(["", "Sling, Sale of Sling"]) == [(2, "Sale of Sling", :not_owned)]
+}

@@ -52,12 +52,15 @@ pub data Choice {
   name: Line,
   about: Line,
   section: Section,
-  prices: List<Amount>,  // The price of each rank in turn. A choice without ranks has one.
+  prices: List<Amount>,  // The price of each rank in turn.
   needs: List<Need> = [],
   bonuses: List<Bonus> = [],
   grants: Points = Points {},
   position: Size = 0,  // Its index in the rulebook's choices.
-}
+} where section.has_ranks or prices.size == 1
+
+// Points that an item granted may have been spent, so such an item can't be given up.
+pub fn Choice.can_be_sold(self) -> Bool { @section is :gear and @grants == Points {} }
 
 pub table StatGroup | title: Str {
   ability           | "Abilities"

@@ -123,7 +123,7 @@ fn Sheet.choices_by_level(edit self, counted: [Verdict]) {
         continue
       }
 
-      // A note can hold commas, so each of these has a line of its own.
+      // A note can hold commas, so each sale and entry has a line of its own.
       for verdict in run {
         coins = wording.coins(Int(verdict.grant(:coin)) - verdict.cost(:coin))
         @paragraph(replace(edit start, " ".repeat(start.size)), "{verdict.pick.name()}: {coins}")

@@ -102,6 +102,22 @@ test "a warning about an expense doesn't disown another with the same note" {
   expect text.count(`Expense "Inn": -3 coins`) == 1
 }
 
+test "Gear has only what's still owned, and each sale has a line under its level" {
+  text = sheet_of([wren, "Sale of Oilskin Coat, Sale of Gutting Knife, Gutting Knife, +2 Tip"])
+  expect text.contains("""
+    GEAR
+      Sharkskin Jack     +2 Guard (armor)
+      Gutting Knife      +1 Strike (weapon)
+
+    """)
+  expect text.ends_with("""
+      Level 2  Treasure "Tip": +2 coins
+               Sale of Gutting Knife: +1 coin
+               Sale of Oilskin Coat: +3 coins
+               Gutting Knife
+    """)
+}
+
 test "a long note is wrapped to the width of the sheet" {
   text = sheet_of([wren, "+1 {"very ".repeat(30)}long"])
   expect text.count("very") == 30 and text.lines().all(line => line.size <= page_width)

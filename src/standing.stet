@@ -1,27 +1,45 @@
 // What a hero has at one moment of their career: ranks, numbers and points.
 import ./number { Number, Part }
-import ./pick { Verdict }
+import ./pick { Sale, Verdict }
 import ./rulebook { Bonus, Choice, Currency, Level, Rulebook, Stat }
 
 // `history` has the verdicts up to that moment and no others, so nothing here can see a later gain.
 pub data Standing { book: read Rulebook, level: Level, history: [Verdict] }
 
-// How many times the named choice has been taken and counts.
-pub fn Standing.rank(self, name: Str) -> Size { @history.count(verdict => verdict.takes(name)) }
+// Whether the pick at this index took the choice, counts, and hasn't been sold since.
+pub spec fn is_kept(history: [Verdict], index: Int, choice: Frozen<Choice>) -> Bool {
+  0 <= index < history.size
+    and history[index].counts()
+    and history[index].pick.action == :choice(choice)
+    and every later in (index + 1)..history.size { not history[later].sells(choice.name) }
+}
+
+// How many times the named choice has been taken and counts, since it was last sold.
+pub fn Standing.rank(self, name: Str) -> Size {
+  first = @history.find_last_where(verdict => verdict.sells(name)).map(sale => sale + 1) else 0
+  @history[first..].count(verdict => verdict.takes(name))
+}
 
 // The choices that the hero has, once for each rank, in the order in which they were taken.
 pub fn Standing.holdings(self) -> List<Frozen<Choice>> {
-  claim every verdict in @history {
-    if verdict.counts() and verdict.pick.action is :choice(choice) { result.has(choice) }
+  claim every index, verdict in @history {
+    if verdict.pick.action is :choice(choice) and is_kept(@history, index, choice) {
+      result.has(choice)
+    }
   }
 
   claim every choice in result {
-    any verdict in @history { verdict.counts() and verdict.pick.action == :choice(choice) }
+    any index in 0..@history.size { is_kept(@history, index, choice) }
   }
 
   var held = List<Frozen<Choice>>()
   for verdict in @history {
-    if verdict.counts() and verdict.pick.action is :choice(choice) { held.push(choice) }
+    if not verdict.counts() { continue }
+    match verdict.pick.action {
+      :sale(Sale { item }) => held.retain(choice => choice.name != item.name)
+      :choice(choice) => held.push(choice)
+      :treasure(_) | :expense(_) => {}
+    }
   }
 
   held
@@ -186,7 +204,10 @@ pub fn Standing.ledger(self, currency: Currency) -> Number {
     // A choice's ranks at one level share a part.
     if @history.get(index + 1) is some(next) and next.pick == verdict.pick { continue }
     source = "{verdict.pick.name()}, level {verdict.pick.level}"
-    if granted > 0 { ledger.add(source, granted) }
+
+    // A sale is listed even if it earned nothing.
+    is_sale = currency is :coin and verdict.counts() and verdict.pick.action is :sale(_)
+    if granted > 0 or is_sale { ledger.add(source, granted) }
     if paid > 0 { ledger.add(source, 0 - paid) }
     (granted, paid) = (0, 0)
   }

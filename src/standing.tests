@@ -1,4 +1,4 @@
-import ./helpers { pick_of }
+import ./helpers { lantern_coast, pick_of }
 import ./pick { Outcome }
 import ./rulebook_file
 
@@ -74,4 +74,22 @@ test "each entry that counts is a part of the coins, and of no other points" {
   ]
   expect (standing.spent(:coin), standing.earned(:coin)) == (12, 40)
   expect standing.ledger(:skill).parts.size == 1
+}
+
+test "once an item is sold, the next largest bonus counts, and its price stays spent" {
+  book = rulebook_file.built_in()
+  history = sample_history(book) + [verdict(book, 3, "Sale of Sharkskin Jack", :paid(0))]
+  standing = Standing { book, level: 3, history }
+  expect listed(standing.number(try book.stat("Guard")))
+    == [("Base", 10, true), ("Grace", 2, true), ("Oilskin Coat", 1, true)]
+  expect (standing.spent(:coin), standing.earned(:coin)) == (22, 73)
+  expect listed(standing.ledger(:coin)).last() == ("Sale of Sharkskin Jack, level 3", 8, true)
+}
+
+test "a sale that earns nothing is still a part of the coins" {
+  book = rulebook_file.parse(lantern_coast.replace(`"price": 3,`, `"price": 1,`))
+  history = [verdict(book, 1, "Sling", :paid(1)), verdict(book, 2, "Sale of Sling", :paid(0))]
+  standing = Standing { book, level: 2, history }
+  expect listed(standing.ledger(:coin)).last() == ("Sale of Sling, level 2", 0, true)
+  expect standing.ledger(:skill).parts.size == 2
 }

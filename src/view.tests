@@ -1,8 +1,8 @@
 // A Session runs the view with no terminal.
 import random
-import ./helpers { hero_with, wren }
+import ./helpers { hero_with, lantern_coast, wren }
 import ./hero { Hero }
-import ./pick { Entry, Pick }
+import ./pick { Entry, Pick, Sale }
 import ./review { is_met, offer, review }
 import ./rulebook { Choice, Currency, Rulebook }
 import ./rulebook_file
@@ -65,8 +65,6 @@ test "the details of a marked rank don't disown the ranks that count" {
   screen = player.press("m")
   expect screen.contains("+2 Heart ● ") and screen.contains("A rank doesn't count: it costs 1")
 }
-
-const lantern_coast: [u8] = embed "lantern_coast.json"
 
 // The row of Brawler, under this name, for a hero who no longer qualifies for it.
 fn marked_row(name: Str) -> Text {
@@ -178,6 +176,10 @@ fn expect_row(line: Str, app: App, pick: Pick) {
   expect line.contains(" ! ") == is_marked
   match pick.action {
     :choice(choice) => expect_choice_row(line, app, pick, choice)
+    :sale(Sale { item }) => {
+      expect line.contains("{if app.hero.picks.has(pick) { "[x]" } else { "[ ]" }} {item.name}")
+      expect is_marked or line.contains(" +{item.prices[0] / 2} coin")
+    }
     :treasure(entry) => expect line.contains(entry.note) and line.contains(" +{entry.coins} coin")
     :expense(entry) => {
       expect line.contains(entry.note)
@@ -202,6 +204,7 @@ fn expect_choice_row(line: Str, app: App, pick: Pick, choice: Choice) {
     :marked(:cannot_afford(_, price, most)) => expect line.contains(" costs {price}, have {most} ")
     :marked(:unmet(need, _)) => expect line.contains(" needs {wording.need(need)} ")
     :marked(:above_max_rank(most)) => expect line.contains(" rank limit {most} ")
+    :marked(:not_owned) => panic("only a sale needs an item")
     :marked(:no_more_ranks) =>
       expect line.contains(if section.has_ranks { "top rank" } else { "already yours" })
   }
