@@ -8,7 +8,7 @@ const keys: List<(Text, Text)> = [
   ("← →", "Turn the page"),
   ("↑ ↓", "Move"),
   ("+ -", "Take or drop a choice, or one rank"),
-  ("Space", "Take a choice, or drop one that's ticked"),
+  ("Space", "Tick or untick a choice or a sale, or take a rank"),
   ("t e", "Record treasure or an expense, which - removes"),
   ("Tab", "Go to the numbers, where Enter opens one"),
   ("l x", "Add a level, or remove the last"),

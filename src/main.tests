@@ -6,6 +6,8 @@ import server/scenarios {
 
 const right = "\x1b[C"
 const down = "\x1b[B"
+const home = "\x1b[H"
+const end = "\x1b[F"
 
 fn screen(run: HostProcess) -> Text {
   var pane = tui.Pane.new(80, 24, 0)
@@ -99,6 +101,34 @@ test "any one change is saved within a quarter of a second, whatever is pressed 
     started("wren.json").type_text("{keys}{next}")
     scenarios.wait(300ms)
     expect printed_title() == title
+  })
+}
+
+test "sales and entries are the same when the hero is opened again" with scenarios {
+  scenarios.run(main, autostart: false, () => {
+    write_file(
+      "wren.json",
+      """
+        \{"rulebook": "Lantern Coast", "name": "Wren", "levels": [
+          ["Wrecker", "Might", "Might", "Gutting Knife", "Oilskin Coat", "Sharkskin Jack"]]}
+        """,
+    )
+    first = started("wren.json")
+    press(first, "lt1000000\rThe \"Gull\" wreck\r{down} e7\rSling\r", "-7 coins")
+    bottom = screen(first)
+    press(first, home, `The "Gull" wreck +1,000,000 coins`)
+    top = screen(first)
+    first.type_text("q")
+    expect first.wait_for_exit(2s) == 0
+
+    printed = run_command("wren.json --print").stdout
+    expect first.terminal_output().replace("\r", "").ends_with(printed)
+    expect printed.contains("Coins                  32  1000014    1000046")
+    expect printed.count("Sling") == 1 and printed.contains(`Expense "Sling": -7 coins`)
+
+    second = started("wren.json")
+    press(second, right.repeat(4), top)
+    press(second, end, bottom)
   })
 }
 
@@ -247,7 +277,10 @@ test "a copy of the built-in rulebook gives the same sheet" with scenarios {
       """
         \{"rulebook": "Lantern Coast", "name": "Wren",
          "levels": [["Harbor Heir", "Might", "Heart", "Parley", "Oilskin Coat", "Boat Hook"],
-                    ["Might", "Brawler"], ["Salvage Rights", "Sharkskin Jack"], ["Breaker"]]}
+                    ["Might", "Brawler"], ["Salvage Rights", "Sharkskin Jack"], ["Breaker"]],
+         "treasure": [\{"level": 2, "coins": 10, "note": "Wreck"}],
+         "sales": [\{"level": 3, "item": "Oilskin Coat"}, \{"level": 4, "item": "Sling"}],
+         "expenses": [\{"level": 1, "coins": 6, "note": "Inn"}]}
         """,
     )
     result = run_command("wren.json --print --rules mine.json")

@@ -1,6 +1,7 @@
 // Compares a review with a plain model that's written from the spec, and keeps running totals.
 import random
 import ./hero { Hero }
+import ./page { Page }
 import ./pick { Pick, Sale }
 import ./review { offer, review, standing_at }
 import ./rulebook { Bonus, Choice, Currency, Points, Rulebook }
@@ -201,6 +202,28 @@ test "every row of every page is offered as the model says, for any rulebook" (s
   for pick in candidates(edit rng, book, hero) {
     price: Int? = if offer(book, verdicts, pick) is :paid(amount) { amount } else { none }
     expect price == offered_price(book, hero, pick)
+  }
+}
+
+test "a page has its entries, its sales and the sale of all that's owned, in order" (seed: u64) {
+  var rng = random.new(seed)
+  book = random_book(edit rng)
+  hero = random_hero(edit rng, book)
+  for level in 2..=hero.level {
+    before = replayed(book, hero, (level - 1, 5, 0))
+    var expected =
+      hero.picks.filter(pick => pick.level == level and pick.action is not :choice(_)).map(place_of)
+    for choice in book.choices {
+      grants_nothing = Currency.all.all(currency => choice.grants.of(currency) == 0)
+      if choice.section is :gear and before.ranks.has(choice.name) and grants_nothing {
+        expected.push((level, 2, choice.position))
+      }
+
+      if choice.section is not :background { expected.push((level, 3, choice.position)) }
+    }
+
+    expect Page.later_level(level).rows(book, review(book, hero)).map(place_of)
+      == Set.of(expected).keys().sorted()
   }
 }
 

@@ -1,5 +1,6 @@
 // The wizard's pages. Level 1 has one for each of its sections, and each later level has one.
-import ./pick { Pick, Verdict }
+import ./pick { Pick, Sale, Verdict }
+import ./review { standing_at }
 import ./rulebook { Level, Rulebook, Section }
 
 const first_level_sections = [Section.background, Section.ability, Section.skill, Section.gear]
@@ -53,7 +54,21 @@ pub fn Page.rows(self, book: Rulebook, verdicts: [Verdict]) -> List<Pick> {
   level = @level() else return []
   made = verdicts.filter(verdict => verdict.pick.level == level).map(verdict => verdict.pick)
   all = made.filter(pick => pick.action is :treasure(_))
+    + sales(book, verdicts, level, made)
     + book.choices.map(choice => Pick { level, action: :choice(choice) })
     + made.filter(pick => pick.action is :expense(_))
   all.filter(pick => page_of(pick) == self)
+}
+
+// A sale that was made keeps its row, even if its item is no longer there to sell.
+fn sales(book: Rulebook, verdicts: [Verdict], level: Level, made: [Pick]) -> List<Pick> {
+  if level == 1 { return [] }
+  var rows = made.filter(pick => pick.action is :sale(_))
+  for item in standing_at(book, verdicts, level - 1).holdings() {
+    if item.can_be_sold() { rows.push(Pick { level, action: :sale(Sale { item }) }) }
+  }
+
+  rows.sort_with((a, b) => a.comes_before(b))
+  rows.dedup()
+  rows
 }

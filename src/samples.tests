@@ -3,7 +3,7 @@
 import random { Rng }
 import ./hero { Hero }
 import ./page { pages }
-import ./pick { Entry, Pick }
+import ./pick { Entry, Pick, Sale }
 import ./review { review }
 import ./rulebook { Level, Rulebook }
 import ./rulebook_file
@@ -92,6 +92,12 @@ pub fn random_hero(edit rng: Rng, book: Rulebook) -> Hero {
   for _ in 1..book.levels.size { hero.add_level() }
   offered = all_rows(book, hero)
   for _ in 0..rng.below(offered.size) { hero.add_pick(offered[rng.below(offered.size)]) }
+  for item in book.choices.filter(choice => choice.can_be_sold()) {
+    for _ in 0..rng.below(3) {
+      hero.add_pick(Pick { level: 2 + rng.below(hero.level - 1), action: :sale(Sale { item }) })
+    }
+  }
+
   for _ in 0..rng.below(3 * hero.level) {
     hero.add_pick(random_entry(edit rng, hero, 1 + rng.below(hero.level)))
   }

@@ -122,7 +122,7 @@ test "the numbers beside a page are those at the end of its level" {
 test "a need isn't ticked by gear that's lower on the page, but is from the next level" {
   var player = Player(["Might", "", "Whalebone Belt, Brawler", ""])
   expect player.press("m").contains("Needs  ✗ Might 2")
-  expect player.press("{right}{down.repeat(13)}").contains("Needs  ✓ Might 2")
+  expect player.press("{right}{down.repeat(14)}").contains("Needs  ✓ Might 2")
 }
 
 // The screen with this pick selected, below the header and the tabs. Nothing on it is cut off.
@@ -211,7 +211,7 @@ fn expect_choice_row(line: Str, app: App, pick: Pick, choice: Choice) {
 }
 
 fn is_heading(line: Str) -> Bool {
-  ["Treasure", "Abilities", "Skills", "Talents", "Gear", "Expenses"].any(
+  ["Treasure", "Sales", "Abilities", "Skills", "Talents", "Gear", "Expenses"].any(
     title => line.starts_with("│ {title} ")
   )
 }
@@ -309,6 +309,135 @@ test "the other pages say where entries are recorded" {
   expect player.press("{right.repeat(each(0, 1, 2, 4))}t")
     .contains("Record treasure on the Gear page")
   expect player.app.dialog is none
+}
+
+fn Player.score(self, name: Str) -> Int {
+  standing_at(@app.book, @app.verdicts, @app.hero.level).score(name)
+}
+
+fn Player.sales(self) -> List<Text> {
+  @app.rows().filter(pick => pick.action is :sale(_)).map(pick => pick.name())
+}
+
+fn Player.marks(self) -> List<(Int, Text)> {
+  marked(@app.verdicts).map(pick => (Int(pick.level), pick.name()))
+}
+
+// The lines under this heading of the sheet.
+fn Player.sheet_part(self, heading: Str) -> Text {
+  parts = sheet(@app.book, @app.hero).split_text("\n\n")
+  parts.first_where(part => part.starts_with(heading))?.cut('\n').1 else ""
+}
+
+test "selling earns half the price, changes no earlier page, and can be undone" {
+  var player = Player([wren])
+  expect player.press("l").contains("│ Sales ")
+  expect player.sales()
+    == ["Sale of Gutting Knife", "Sale of Oilskin Coat", "Sale of Sharkskin Jack"]
+  screen = player.press("{down} {up} ")
+  expect screen.contains("[x] Gutting Knife    +1 coin ")
+  expect screen.contains("[x] Oilskin Coat     +3 coins ")
+  expect (player.coins(), player.score("Guard"), player.score("Strike")) == ("25 + 24 = 49", 12, 3)
+  expect player.sheet_part("GEAR") == "  Sharkskin Jack     +2 Guard (armor)"
+
+  first = player.press(left)
+  expect first.contains("Gear: 5 coins left") and first.contains("Strike           4")
+  _ = player.press("uu")
+  expect player.coins() == "25 + 20 = 45"
+}
+
+test "a sold item can be bought again, and sold again" {
+  var player = Player([wren, ""])
+  _ = player.press_on(2, "Sale of Sharkskin Jack", " ")
+  expect (player.score("Guard"), player.coins()) == (11, "25 + 28 = 53")
+  expect player.press("+").contains("Sale of Sharkskin Jack is already taken.")
+  _ = player.press_on(2, "Sharkskin Jack", " l")
+  _ = player.press_on(3, "Sale of Sharkskin Jack", " ")
+  expect (player.score("Guard"), player.coins()) == (11, "41 + 40 = 81")
+  _ = player.press("uu")
+  expect (player.score("Guard"), player.coins()) == (12, "41 + 12 = 53")
+
+  _ = player.press("l")
+  _ = player.press_on(3, "Sale of Sharkskin Jack", " ")
+  _ = player.press_on(2, "Sale of Sharkskin Jack", " ")
+  expect player.marks() == [(2, "Sharkskin Jack")] and player.coins() == "25 + 48 = 73"
+  expect player.press("m").contains("A repeat doesn't count")
+}
+
+test "a sale marks the choices at its level that needed the item, and a later sale of it" {
+  var player = Player([wren, "Brawler", "Whalebone Belt", "Breaker", ""])
+  _ = player.press_on(5, "Sale of Whalebone Belt", " ")
+  expect player.marks().is_empty()
+  expect (player.score("Might"), player.score("Strike"), player.coins()) == (3, 7, "65 + 75 = 140")
+
+  _ = player.press_on(4, "Sale of Whalebone Belt", " ")
+  expect player.marks() == [(4, "Breaker"), (5, "Sale of Whalebone Belt")]
+  expect player.press("m").contains("[x] Breaker          ! needs Might 4, had 3")
+  expect player.press("m").contains("[x] Whalebone Belt   ! not owned")
+  expect (player.score("Strike"), player.coins()) == (5, "65 + 75 = 140")
+
+  // Without its tick, that row has nothing to offer.
+  _ = player.press(" ")
+  expect not player.sales().has("Sale of Whalebone Belt")
+}
+
+test "a marked sale and a marked expense show wherever other marks do" {
+  var player = Player([wren, "", "", "", "Sale of Sharkskin Jack", ""])
+  _ = player.press_on(6, "Might", "e138\rBoat\r")
+  expect player.coins() == "163 + 0 = 163"
+  expect player.press_on(1, "Sharkskin Jack", "-")
+    .contains("Now marked: Sale of Sharkskin Jack (level 5).")
+  screen = player.press_on(1, "Hagstone", "+")
+  expect screen.contains(`Now marked: Expense "Boat" (level 6).`)
+  expect screen.contains("! 2 marked") and screen.contains("L4  L5! L6! Sheet")
+  expect player.press("m").contains("Doesn't count: it sells an item that isn't owned.")
+  expect player.press("m").contains("Doesn't count: it costs 138 coins, with 132 left.")
+
+  warnings = player.sheet_part("NOT READY")
+  expect warnings.contains("Level 5: Sale of Sharkskin Jack doesn't count.")
+  expect warnings.contains(`Level 6: Expense "Boat" doesn't count.`)
+  expect player.sheet_part("CHOICES")
+    == "  Level 1  Wrecker, Might +2, Gutting Knife, Oilskin Coat, Hagstone"
+  expect player.coins() == "23 + 132 = 155"
+}
+
+test "a sale is marked with its purchase, and counts again with it" {
+  var player = Player([wren, "Sale of Sharkskin Jack"])
+  _ = player.press("{down} {right}--")
+  expect player.marks() == [(1, "Sharkskin Jack"), (2, "Sale of Sharkskin Jack")]
+  expect player.coins() == "9 + 36 = 45"
+  expect player.press("+")
+    .contains("Legal again: Sharkskin Jack (level 1), Sale of Sharkskin Jack (level 2).")
+  expect player.marks().is_empty() and player.coins() == "25 + 28 = 53"
+}
+
+// In this copy of the rulebook, the coat grants 5 coins and the Sling needs the knife.
+fn with_house_rules(levels: [Str]) -> Player {
+  book = rulebook_file.parse(
+    lantern_coast
+      .replace(`the odd blade.",`, `the odd blade.", "grants": {"coin": 5},`)
+      .replace(`full of shot.",`, `full of shot.", "needs": [{"has": "Gutting Knife"}],`)
+  )
+  Player { app: App.new(book, hero_with(book, levels)), session: ui.Session.new((80, 24)) }
+}
+
+test "an item that grants points can't be sold, and a sold one meets no need" {
+  var player = with_house_rules([wren, ""])
+  _ = player.press_on(2, "Sale of Gutting Knife", " ")
+  expect player.sales() == ["Sale of Gutting Knife", "Sale of Sharkskin Jack"]
+  expect player.press_on(2, "Sling", " ").contains("Sling needs Gutting Knife.")
+  _ = player.press_on(1, "Sling", " ")
+  expect player.marks().is_empty() and player.coins() == "28 + 23 = 51"
+}
+
+test "sales and entries go with their level, and undo brings them back" {
+  var player = Player([wren, "+1000000 Wreck, Sale of Gutting Knife, -7 Sling"])
+  start = player.app.hero
+  expect player.press("x").contains("You'll lose 3 choices")
+  _ = player.press("y")
+  expect player.coins() == "25 + 5 = 30"
+  _ = player.press("u")
+  expect player.app.hero == start and player.coins() == "32 + 1000014 = 1000046"
 }
 
 test "only the keys that drop do anything to an entry" {

@@ -26,7 +26,7 @@ pub fn problem(found: Problem, pick: Pick) -> Text {
     :above_max_rank(most) => "stops at rank {most} at this level"
     :unmet(wanted, _) => "needs {need(wanted)}"
     :cannot_afford(currency, price, left) => "costs {currency.quantity(price)}, with {left} left"
-    :not_owned => "sells an item that isn't owned by then"
+    :not_owned => "sells an item that isn't owned"
   }
 }
 
