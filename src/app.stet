@@ -2,7 +2,7 @@
 import unicode
 import ./guarantees { later_levels_change_nothing, offers_are_honored }
 import ./hero { Hero, agree_up_to, times }
-import ./page { Page, page_of, pages }
+import ./page { Page, page_of, pages, section_starts }
 import ./pick { Coins, Entry, EntryKind, Pick, Verdict }
 import ./review { offer, review, standing_at }
 import ./rulebook { Level, Line, Rulebook }
@@ -79,6 +79,13 @@ pub fn App.turn_page(edit self, step: Int) {
   all = pages(@hero.level)
   current = all.find(@page) else panic("the page is one of the hero's")
   if all.get(current + step) is some(page) { (@page, @row) = (page, 0) }
+}
+
+// Selects the first row of the section that's this many after the current one, if there is one.
+pub fn App.turn_section(edit self, step: Int) {
+  starts = section_starts(@rows())
+  current = starts.find_last_where(start => start <= @row) else return
+  if starts.get(current + step) is some(start) { @row = start }
 }
 
 // Takes the selected choice, or its next rank.

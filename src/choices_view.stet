@@ -3,6 +3,7 @@ import unicode
 import extra/term_ui as ui
 import extra/tui { Run, Style }
 import ./app { App }
+import ./page { section_starts }
 import ./pick { Pick, Problem, Sale, Verdict }
 import ./review { is_met, offer, standing_at, standing_before }
 import ./rulebook { Choice, Rulebook }
@@ -15,13 +16,12 @@ const start_width = 20
 
 pub fn show(edit app: App, verdicts: [Verdict]) {
   rows = app.rows()
-  has_headings = app.page is :later_level(_) or rows.any(pick => pick.is_entry())
+  starts = section_starts(rows)
+  has_headings = app.page is :later_level(_) or starts.size > 1
   ui.panel(title(app, verdicts), width: :fill, padding: (1, 0), () => {
     app.row = ui.list("choices", rows.size, app.row, index => {
       pick = rows[index]
-      starts_section = index == 0 or rows[index - 1].section_title() != pick.section_title()
-      if starts_section and has_headings { ui.label(pick.section_title(), style: styles.accent) }
-
+      if has_headings and starts.has(index) { ui.label(pick.section_title(), style: styles.accent) }
       ui.with_size(height: :fixed(1), (columns, _) => {
         ui.styled_text(row(app.book, verdicts, pick, columns), wraps: false)
       })
@@ -41,7 +41,9 @@ fn title(app: App, verdicts: [Verdict]) -> Text {
   if pick.is_background() { return "Where do you come from?" }
   currency = pick.currency()
   left = standing_at(app.book, verdicts, pick.level).left(currency)
-  "{app.page.title()}: {currency.quantity(left)} left"
+  (page, section) = (app.page.title(), pick.section_title())
+  place = if page == section { page } else { "{page}, {section}" }
+  "{place}: {currency.quantity(left)} left"
 }
 
 // Why this pick, or one of its ranks, is marked.

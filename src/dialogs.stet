@@ -7,6 +7,7 @@ import ./styles
 const keys: List<(Text, Text)> = [
   ("← →", "Turn the page"),
   ("↑ ↓", "Move"),
+  ("[ ]", "Go to the previous or next section of the page"),
   ("+ -", "Take or drop a choice, or one rank"),
   ("Space", "Tick or untick a choice or a sale, or take a rank"),
   ("t e", "Record treasure or an expense, which - removes"),

@@ -60,6 +60,16 @@ pub fn Page.rows(self, book: Rulebook, verdicts: [Verdict]) -> List<Pick> {
   all.filter(pick => page_of(pick) == self)
 }
 
+// The first row of each section.
+pub fn section_starts(rows: [Pick]) -> List<Size> {
+  var starts = List<Size>()
+  for index, pick in rows {
+    if index == 0 or rows[index - 1].section_title() != pick.section_title() { starts.push(index) }
+  }
+
+  starts
+}
+
 // A sale that was made keeps its row, even if its item is no longer there to sell.
 fn sales(book: Rulebook, verdicts: [Verdict], level: Level, made: [Pick]) -> List<Pick> {
   if level == 1 { return [] }

@@ -33,6 +33,13 @@ pub fn show(edit app: App) {
 
   if ui.is_pressed(:left) { app.turn_page(-1) }
   if ui.is_pressed(:right) { app.turn_page(1) }
+  for (key, step) in [('[', -1), (']', 1)] {
+    if ui.is_pressed(:char(key)) {
+      app.turn_section(step)
+      ui.focus("choices")
+    }
+  }
+
   if ui.is_pressed(:char('l')) { app.add_level() }
   if ui.is_pressed(:char('x')) { app.ask_to_remove_level() }
   if ui.is_pressed(:char('m')) {

@@ -98,7 +98,7 @@ test "a page's points, ranks and limits are those of its own level" {
   screen = player.press(right)
   expect screen.contains("Abilities: 7 ability points left") and screen.contains("+1 Might ● ")
   expect screen.contains("Rank 1, of at most 3 at this level")
-  expect player.press(right.repeat(3)).contains("Level 2: 7 ability points left")
+  expect player.press(right.repeat(3)).contains("Level 2, Abilities: 7 ability points left")
   expect player.press(right.repeat(2)).contains("Rank 3, of at most 4 at this level")
 }
 
@@ -547,7 +547,7 @@ test "parts that don't fit can be paged through, with the total in view" {
 
 test "each new level adds a page, up to the rulebook's last" {
   var player = Player(["Wrecker"])
-  expect player.press("l").contains("Level 2: 9 ability points left")
+  expect player.press("l").contains("Level 2, Abilities: 9 ability points left")
   last = player.press("lllllll")
   expect last.contains("L2  L3  L4  L5  L6  L7  L8  Sheet")
   expect last.contains("Lantern Coast ends at level 8.")
@@ -558,6 +558,45 @@ test "a later level's page has a heading above each section" {
   lines = player.press("l").lines()
   expect lines[3].starts_with("│ Abilities ") and lines[4].contains("Might")
   expect lines[8].starts_with("│ Skills ") and lines[9].contains("Climbing")
+}
+
+// The title of the page's panel, after these keys.
+fn Player.title_after(edit self, keys: Str) -> Text {
+  @press(keys).lines()[2].trim_prefix("╭ ").cut_text(" ─").0
+}
+
+test "brackets go from section to section, and the title names each" {
+  var player = Player([wren, "+4 Tip, -1 Toll, -1 Toll"])
+  stops: List<(Text, Text)> = [
+    ("Treasure: 22 coins", `Treasure "Tip"`),
+    ("Sales: 22 coins", "Sale of Gutting Knife"),
+    ("Abilities: 7 ability points", "Might"),
+    ("Skills: 8 skill points", "Climbing"),
+    ("Talents: 1 talent point", "Sea Legs"),
+    ("Gear: 22 coins", "Gutting Knife"),
+    ("Expenses: 22 coins", `Expense "Toll"`),
+  ]
+  _ = player.press("{right.repeat(4)}[")
+  for (title, first) in stops {
+    expect player.title_after("") == "Level 2, {title} left"
+      and player.app.selected()?.name() == first
+    _ = player.press("]")
+  }
+
+  _ = player.press(down)
+  for (title, first) in reverse stops[..6] {
+    expect player.title_after("[") == "Level 2, {title} left"
+      and player.app.selected()?.name() == first
+  }
+}
+
+test "brackets work on the Gear page, from the numbers too, and do nothing on the sheet" {
+  var player = Player(["-1 Toll"])
+  expect player.title_after("{right.repeat(3)}\t]") == "Gear, Expenses: 29 coins left"
+  expect player.session.focused_name() == "choices"
+  expect player.title_after("[") == "Gear: 29 coins left"
+  sheet_page = player.press(right)
+  expect player.press("[]") == sheet_page
 }
 
 test "a level is removed only after y, and the first never is" {
@@ -585,7 +624,7 @@ test "the hero is named in a dialog, where other keys are only letters" {
 test "undo takes back each change, and returns to where it was made" {
   var player = Player(["Wrecker"])
   _ = player.press("l+xy{right}")
-  expect player.press("u").contains("Level 2: 8 ability points left")
+  expect player.press("u").contains("Level 2, Abilities: 8 ability points left")
   expect player.press("uu").contains("Where do you come from?") and player.app.hero.level == 1
   expect player.press("u").contains("There's nothing to undo.")
   expect player.press("{down}{down} {right}u").contains("You copied maps")
@@ -593,7 +632,9 @@ test "undo takes back each change, and returns to where it was made" {
 
 test "help opens and closes" {
   var player = Player([""])
-  expect player.press("?").contains("Only the largest bonus")
+  help = player.press("?")
+  expect help.contains("Only the largest bonus") and help.contains("Esc close")
+  expect help.contains("[ ]     Go to the previous") and help.contains("t e     Record treasure")
   expect not player.press("?").contains("Only the largest bonus")
 }
 
@@ -617,6 +658,8 @@ const some_keys = [
   "n",
   "u",
   "?",
+  "[",
+  "]",
   "t",
   "e",
   "7\rInn\r",
