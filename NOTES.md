@@ -3,7 +3,6 @@
 ## Open questions about the spec
 - **Does the row of an item that's been sold say "adds nothing"?** No. The ticket asks it of an owned
   item's row and its sale's, so it's said only while the item is owned at the end of the page's level.
-  A marked row shows only its mark.
 - **Does an item with no bonuses say "adds nothing" before it's bought?** No, as it doesn't once it's
   owned. Only a rulebook other than Lantern Coast can show this.
 - **What if a rulebook is edited so that an item that a saved hero sold grants points?** No page

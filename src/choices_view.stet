@@ -73,12 +73,15 @@ fn label_of(book: Rulebook, verdicts: [Verdict], pick: Pick) -> Text {
 
 fn row(book: Rulebook, verdicts: [Verdict], pick: Pick, columns: Int) -> List<Run> {
   label = label_of(book, verdicts, pick)
-  (status, style) = status_of(book, verdicts, pick, columns - 1 - unicode.display_width(label))
+  is_redundant = adds_nothing(book, verdicts, pick)
+  beside_label = columns - 1 - unicode.display_width(label)
+  (words, style) = status_of(book, verdicts, pick, beside_label, is_redundant)
+  status = if is_redundant { "{words}, adds nothing" } else { words }
 
-  // The padding gives way to a long status, and a long name to a mark or an entry's coins.
+  // The padding gives way to a long status, and a long name to one that mustn't be missed.
   room = columns - 1 - unicode.display_width(status)
   var start = unicode.pad_end(label, room.clamp(0, start_width))
-  if mark_on(verdicts, pick) is not none or pick.is_entry() {
+  if mark_on(verdicts, pick) is not none or pick.is_entry() or is_redundant {
     start = unicode.truncate(start, max(room, start_width))
   }
 
@@ -88,8 +91,23 @@ fn row(book: Rulebook, verdicts: [Verdict], pick: Pick, columns: Int) -> List<Ru
   ]
 }
 
+// This is said of an item that's owned at the end of the level, or can be bought on this row.
+fn adds_nothing(book: Rulebook, verdicts: [Verdict], pick: Pick) -> Bool {
+  :choice(item) | :sale(Sale { item }) = pick.action else return false
+  standing = standing_at(book, verdicts, pick.level)
+  (standing.rank(item.name) > 0
+      or (pick.action is :choice(_) and offer(book, verdicts, pick) is :paid(_)))
+    and standing.makes_redundant(item)
+}
+
 // A few words on the pick's price or on what stands in its way, and the style of its row.
-fn status_of(book: Rulebook, verdicts: [Verdict], pick: Pick, room: Int) -> (Text, Style) {
+fn status_of(
+  book: Rulebook,
+  verdicts: [Verdict],
+  pick: Pick,
+  room: Int,
+  is_redundant: Bool,
+) -> (Text, Style) {
   if mark_on(verdicts, pick) is some(problem) {
     return ("! {brief(problem, pick)}{wording.had(problem)}", styles.bad)
   }
@@ -97,6 +115,7 @@ fn status_of(book: Rulebook, verdicts: [Verdict], pick: Pick, room: Int) -> (Tex
   is_taken = verdicts.any(verdict => verdict.pick == pick)
   style = if is_taken { styles.good } else { styles.plain }
   match pick.action {
+    :choice(_) if is_taken and is_redundant => ("yours", style)
     :choice(choice) if pick.is_background() or (is_taken and not pick.has_ranks()) =>
       (gifts(choice, room), style)
     :choice(_) => match offer(book, verdicts, pick) {

@@ -1,7 +1,7 @@
 // What a hero has at one moment of their career: ranks, numbers and points.
 import ./number { Number, Part }
 import ./pick { Sale, Verdict }
-import ./rulebook { Bonus, Choice, Currency, Level, Rulebook, Stat }
+import ./rulebook { Bonus, Choice, Currency, Level, Points, Rulebook, Stat }
 
 // `history` has the verdicts up to that moment and no others, so nothing here can see a later gain.
 pub data Standing { book: read Rulebook, level: Level, history: [Verdict] }
@@ -141,6 +141,19 @@ fn Standing.add_gains(self, edit number: Number, name: Str) {
       if bonus.to == name { number.add_bonus(choice.name, bonus.amount, bonus.kind) }
     }
   }
+}
+
+// Whether the item gives only bonuses, and something else that's as large counts in place of each.
+pub fn Standing.makes_redundant(self, item: Choice) -> Bool {
+  item.section is :gear
+    and item.grants == Points {}
+    and not item.bonuses.is_empty()
+    and item.bonuses.all(bonus => @gains(bonus.to).parts.any(part => {
+      part.counts
+        and part.source != item.name
+        and part.kind == bonus.kind
+        and part.amount >= bonus.amount
+    }))
 }
 
 pub fn Standing.score(self, name: Str) -> Int {

@@ -200,7 +200,8 @@ fn expect_choice_row(line: Str, app: App, pick: Pick, choice: Choice) {
   if is_marked or section is :background or (held > 0 and not section.has_ranks) { return }
 
   match offer(app.book, app.verdicts, pick) {
-    :paid(price) => expect line.contains(" {section.currency.quantity(price)} ")
+    :paid(price) =>
+      expect line.replace(", adds nothing", "").contains(" {section.currency.quantity(price)} ")
     :marked(:cannot_afford(_, price, most)) => expect line.contains(" costs {price}, have {most} ")
     :marked(:unmet(need, _)) => expect line.contains(" needs {wording.need(need)} ")
     :marked(:above_max_rank(most)) => expect line.contains(" rank limit {most} ")
@@ -438,6 +439,87 @@ test "sales and entries go with their level, and undo brings them back" {
   expect player.coins() == "25 + 5 = 30"
   _ = player.press("u")
   expect player.app.hero == start and player.coins() == "32 + 1000014 = 1000046"
+}
+
+// The names on the rows that say "adds nothing", on a level's page or level 1's Gear page.
+fn Player.redundant(edit self, level: Level) -> List<Text> {
+  @session.resize((80, 70))
+  screen = @press(left.repeat(12) + right.repeat(level + 2))
+  shown = screen.lines()[3..].filter(line => not is_heading(line))
+  var names = List<Text>()
+  for at, pick in @app.rows() {
+    if shown[at].contains("adds nothing") { names.push(pick.name()) }
+  }
+
+  names
+}
+
+test "an owned item and its sale say so if it adds nothing, until it's sold or counts again" {
+  var player = Player([wren, ""])
+  expect player.redundant(1) == ["Oilskin Coat"]
+  expect player.press("").contains("[x] Oilskin Coat     yours, adds nothing")
+  expect player.redundant(2) == ["Sale of Oilskin Coat", "Oilskin Coat"]
+  expect player.press("").contains("[ ] Oilskin Coat     +3 coins, adds nothing")
+  _ = player.press_on(2, "Sale of Sharkskin Jack", " ")
+  expect player.redundant(2).is_empty() and player.redundant(1) == ["Oilskin Coat"]
+
+  // The coat is sold, and buying another would add nothing.
+  _ = player.press("u")
+  _ = player.press_on(2, "Sale of Oilskin Coat", " ")
+  expect player.redundant(2) == ["Oilskin Coat"]
+}
+
+test "an item on offer adds nothing only if each of its bonuses is matched" {
+  // The hook's Strike beats the knife's, but its Climbing is less than the rope's.
+  var player = Player(["Wrecker, Might, Boat Hook"])
+  expect player.redundant(1) == ["Gutting Knife"]
+  expect player.press("").contains("[ ] Gutting Knife    3 coins, adds nothing")
+
+  var climber = Player(["Wrecker, Might, Rope and Grapnel"])
+  expect climber.redundant(1).is_empty()
+
+  // There are no coins left for a coat.
+  var poor = Player(["Wrecker, Sharkskin Jack, Hagstone"])
+  expect poor.redundant(1).is_empty()
+}
+
+test "an item that grants points never says that it adds nothing" {
+  var player = with_house_rules([each(wren, "Wrecker, Sharkskin Jack"), ""])
+  expect player.redundant(1).is_empty() and player.redundant(2).is_empty()
+}
+
+test "for any rulebook, just the rows that add nothing say so" (seed: u64) {
+  var rng = random.new(seed)
+  book = random_book(edit rng)
+  hero = random_hero(edit rng, book)
+  var player = Player { app: App.new(book, hero), session: ui.Session.new((80, 24)) }
+  verdicts = review(book, hero)
+  for level in 1..=hero.level {
+    found = player.redundant(level)
+    standing = standing_at(book, verdicts, level)
+    var expected = List<Text>()
+    for pick in player.app.rows() {
+      :choice(item) | :sale(Sale { item }) = pick.action else continue
+      grants = Currency.all.any(currency => item.grants.of(currency) > 0)
+      if item.section is not :gear or item.bonuses.is_empty() or grants { continue }
+      held = standing.holdings()
+      says_it = if held.has(item) {
+        parts = book.stats.flat_map(stat => standing.number(stat).parts)
+        not parts.any(part => part.counts and part.source == item.name)
+      } else {
+        bonuses = held.flat_map(choice => choice.bonuses)
+        pick.action is :choice(_)
+          and offer(book, verdicts, pick) is :paid(_)
+          and item.bonuses.all(new => bonuses.any(had => {
+            (had.to, had.kind) == (new.to, new.kind) and had.amount >= new.amount
+          }))
+      }
+
+      if says_it { expected.push(pick.name()) }
+    }
+
+    expect found == expected
+  }
 }
 
 test "only the keys that drop do anything to an entry" {
