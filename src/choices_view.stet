@@ -95,9 +95,9 @@ fn row(book: Rulebook, verdicts: [Verdict], pick: Pick, columns: Int) -> List<Ru
 fn adds_nothing(book: Rulebook, verdicts: [Verdict], pick: Pick) -> Bool {
   :choice(item) | :sale(Sale { item }) = pick.action else return false
   standing = standing_at(book, verdicts, pick.level)
-  (standing.rank(item.name) > 0
-      or (pick.action is :choice(_) and offer(book, verdicts, pick) is :paid(_)))
-    and standing.makes_redundant(item)
+  if not standing.makes_redundant(item) { return false }
+  standing.rank(item.name) > 0
+    or (pick.action is :choice(_) and offer(book, verdicts, pick) is :paid(_))
 }
 
 // A few words on the pick's price or on what stands in its way, and the style of its row.

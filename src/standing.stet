@@ -143,17 +143,26 @@ fn Standing.add_gains(self, edit number: Number, name: Str) {
   }
 }
 
-// Whether the item gives only bonuses, and something else that's as large counts in place of each.
+// Whether the item gives only bonuses, and another choice's counts in place of each. This is asked
+// for each row, so it doesn't work out whole numbers.
 pub fn Standing.makes_redundant(self, item: Choice) -> Bool {
-  item.section is :gear
-    and item.grants == Points {}
-    and not item.bonuses.is_empty()
-    and item.bonuses.all(bonus => @gains(bonus.to).parts.any(part => {
-      part.counts
-        and part.source != item.name
-        and part.kind == bonus.kind
-        and part.amount >= bonus.amount
-    }))
+  if item.section is not :gear or item.grants != Points {} or item.bonuses.is_empty() {
+    return false
+  }
+
+  // The earlier bonus wins a tie, and an item that isn't held yet is taken to come last.
+  held = @holdings()
+  place = held.find_where(choice => choice.name == item.name) else held.size
+  (earlier, later) = (held[..place], held[min(place + 1, held.size)..])
+  item.bonuses.all(
+    bonus => has_rival(earlier, bonus, bonus.amount) or has_rival(later, bonus, bonus.amount + 1)
+  )
+}
+
+fn has_rival(choices: [Frozen<Choice>], bonus: Bonus, least: Int) -> Bool {
+  choices.any(choice => choice.bonuses.any(other => {
+    other.amount >= least and other.to == bonus.to and other.kind == bonus.kind
+  }))
 }
 
 pub fn Standing.score(self, name: Str) -> Int {
