@@ -186,6 +186,12 @@ fn parse_coins(typed: Str) -> Coins? {
   Coins.of(number)
 }
 
+// Returns none if the note isn't one printable line.
+fn App.typed_entry(self, level: Level, kind: EntryKind, coins: Coins) -> Pick? {
+  note = try Line.of(copy unicode.trim(@typed_note))
+  Pick { level, action: kind.action(Entry { coins, note, serial: @hero.next_serial() }) }
+}
+
 // Records what was typed, and selects its row. If it's refused, the dialog stays open.
 pub fn App.accept_entry(edit self, kind: EntryKind, coins: Coins) {
   claim if (old @page).level() is some(level) { same_below(old self, self, level) }
@@ -193,19 +199,32 @@ pub fn App.accept_entry(edit self, kind: EntryKind, coins: Coins) {
     times(@hero.picks, other) >= times(old @hero.picks, other)
   }
 
+  // It's recorded exactly when it has a note and is offered, and then it counts.
+  claim if (old @page).level() is some(level)
+      and (old self).typed_entry(level, kind, coins) is some(pick) {
+    match offer(@book, old @verdicts, pick) {
+      :marked(_) => @hero == old @hero
+      :paid(price) => @hero.picks.size == old @hero.picks.size + 1
+        and @verdicts.has(Verdict { pick, outcome: :paid(price) })
+    }
+  } else {
+    @hero == old @hero
+  }
+
   level = @page.level() else panic("entries are only asked for on a level's page")
-  note = Line.of(copy unicode.trim(@typed_note)) else {
+  pick = @typed_entry(level, kind, coins) else {
     @notice = :warning("The note must be one line of printable text, and can't be blank.")
     return
   }
 
-  pick = Pick { level, action: kind.action(Entry { coins, note, serial: @hero.next_serial() }) }
   if offer(@book, @verdicts, pick) is :marked(problem) {
     @notice = :warning("That expense {wording.problem(problem, pick)}.")
     return
   }
 
+  spec before = @hero
   @change(hero => hero.add_pick(pick))
+  proof offers_are_honored(@book, before, @hero, pick)
   @dialog = none
   @row = @rows().find(pick) else panic("an entry has a row")
 }

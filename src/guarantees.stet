@@ -1,9 +1,9 @@
 // What's proved of a whole review, for every rulebook and every hero. Nothing here is run.
 import ./hero { Hero, agree_up_to, is_added }
-import ./pick { Pick, Verdict }
+import ./pick { Pick, Sale, Verdict }
 import ./review { judge, offer, review, standing_at, standing_before }
 import ./rulebook { Currency, Level, Rulebook }
-import ./standing { Standing, balance }
+import ./standing { Standing, balance, is_kept }
 
 // If two heroes begin with the same picks, those get the same verdicts, whatever comes after them.
 pub proof fn later_picks_change_nothing(book: Rulebook, a: Hero, b: Hero, shared: Size) {
@@ -64,6 +64,23 @@ pub proof fn never_in_debt(book: Rulebook, hero: Hero, level: Level, currency: C
 
   verdicts = review(book, hero)
   solvent_after(book, verdicts, standing_at(book, verdicts, level).history.size, level, currency)
+}
+
+// A sale that counts has a purchase from an earlier level that no other sale has used. It earns
+// half of what that cost, and the purchase had granted no points that the hero could keep.
+pub proof fn sales_are_backed(book: Rulebook, hero: Hero, at: Size) {
+  claim if review(book, hero) returns verdicts {
+    if verdicts.get(at) is some(sold)
+        and sold.counts()
+        and sold.pick.action is :sale(Sale { item }) {
+      any bought in 0..at {
+        is_kept(verdicts[..at], bought, item)
+          and verdicts[bought].pick.level < sold.pick.level
+          and sold.grant(:coin) == verdicts[bought].cost(:coin) / 2
+          and every currency: Currency { verdicts[bought].grant(currency) == 0 }
+      }
+    }
+  }
 }
 
 proof fn replays_agree(book: Rulebook, a: [Verdict], b: [Verdict], shared: Size) {

@@ -62,6 +62,8 @@ pub fn Pick.currency(self) -> Currency {
   if @action is :choice(choice) { choice.section.currency } else { :coin }
 }
 
+pub fn Pick.is_income(self) -> Bool { @action is :treasure(_) | :sale(_) }
+
 pub fn Pick.is_entry(self) -> Bool { @action is :treasure(_) | :expense(_) }
 
 pub fn Pick.is_background(self) -> Bool {

@@ -2,7 +2,7 @@
 import ./hero { Hero }
 import ./pick { Action, Coins, Outcome, Pick, Problem, Sale, Verdict }
 import ./rulebook { Choice, Currency, Level, Need, Rulebook }
-import ./standing { Standing, balance }
+import ./standing { Standing, balance, is_kept }
 
 pub fn is_met(need: Need, standing: Standing) -> Bool {
   match need {
@@ -65,7 +65,13 @@ fn judge_choice(standing: Standing, choice: Choice) -> Outcome {
 // A sale costs nothing. What it earns is its verdict's grant.
 fn judge_sale(standing: Standing, item: Frozen<Choice>) -> Outcome {
   claim (result is :paid(_)) == standing.holdings().has(item)
-  claim if result is :paid(price) { price == 0 }
+  claim match result {
+    :paid(price) => price == 0
+    :marked(problem) => problem is :not_owned
+      or (problem is :no_more_ranks and any verdict in standing.history {
+        verdict.pick.level == standing.level and verdict.sells(item.name)
+      })
+  }
 
   if standing.holdings().has(item) { return :paid(0) }
   is_repeat = standing.history.any(
@@ -88,7 +94,15 @@ fn judge_expense(standing: Standing, coins: Coins) -> Outcome {
   if coins > left { :marked(:cannot_afford(:coin, coins, left)) } else { :paid(coins) }
 }
 
+// Says what happens if a hero with this standing does this.
 pub fn judge(standing: Standing, action: Action) -> Outcome {
+  claim match action {
+    :treasure(_) => result == :paid(0)
+    :sale(Sale { item }) => result == judge_sale(standing, item)
+    :choice(choice) => result == judge_choice(standing, choice)
+    :expense(entry) => result == judge_expense(standing, entry.coins)
+  }
+
   match action {
     :treasure(_) => :paid(0)
     :sale(Sale { item }) => judge_sale(standing, item)
@@ -117,6 +131,19 @@ pub fn review(book: Rulebook, hero: Hero) -> List<Verdict> {
     every currency: Currency {
       verdict.cost(currency) == 0
         or verdict.cost(currency) <= balance(book, verdict.pick.level, result[..i], currency)
+    }
+  }
+
+  // A choice was paid for at one of its prices, and each item that was sold was there to sell.
+  claim every verdict in result {
+    if verdict.outcome is :paid(price) and verdict.pick.action is :choice(choice) {
+      choice.prices.has(price)
+    }
+  }
+
+  claim every i, verdict in result {
+    if verdict.counts() and verdict.pick.action is :sale(Sale { item }) {
+      any bought in 0..i { is_kept(result[..i], bought, item) }
     }
   }
 
@@ -178,7 +205,7 @@ pub fn offer(book: Rulebook, verdicts: [Verdict], pick: Pick) -> Outcome {
   claim if is_in_level_order(verdicts) {
     (result is :paid(_))
       == (judge(place, pick.action) is :paid(price)
-        and can_spare(book, verdicts, place.history.size, pick, price))
+        and (pick.is_income() or can_spare(book, verdicts, place.history.size, pick, price)))
   }
 
   claim if result is :paid(_) { result == judge(place, pick.action) }
@@ -197,6 +224,7 @@ pub fn offer(book: Rulebook, verdicts: [Verdict], pick: Pick) -> Outcome {
 
   before = standing_before(book, verdicts, pick)
   outcome = judge(before, pick.action)
+  if pick.is_income() { return outcome }
   price = match outcome {
     :paid(asked) | :marked(:cannot_afford(_, asked, _)) => asked
     else => return outcome

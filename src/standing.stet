@@ -6,16 +6,24 @@ import ./rulebook { Bonus, Choice, Currency, Level, Points, Rulebook, Stat }
 // `history` has the verdicts up to that moment and no others, so nothing here can see a later gain.
 pub data Standing { book: read Rulebook, level: Level, history: [Verdict] }
 
+// Whether no sale of this item counts after the pick at this index.
+pub spec fn is_unsold(history: [Verdict], index: Int, name: Str) -> Bool {
+  every later, verdict in history { later <= index or not verdict.sells(name) }
+}
+
 // Whether the pick at this index took the choice, counts, and hasn't been sold since.
 pub spec fn is_kept(history: [Verdict], index: Int, choice: Frozen<Choice>) -> Bool {
   0 <= index < history.size
     and history[index].counts()
     and history[index].pick.action == :choice(choice)
-    and every later in (index + 1)..history.size { not history[later].sells(choice.name) }
+    and is_unsold(history, index, choice.name)
 }
 
 // How many times the named choice has been taken and counts, since it was last sold.
 pub fn Standing.rank(self, name: Str) -> Size {
+  claim (result > 0)
+    == any index, verdict in @history { verdict.takes(name) and is_unsold(@history, index, name) }
+
   first = @history.find_last_where(verdict => verdict.sells(name)).map(sale => sale + 1) else 0
   @history[first..].count(verdict => verdict.takes(name))
 }
@@ -33,7 +41,17 @@ pub fn Standing.holdings(self) -> List<Frozen<Choice>> {
   }
 
   var held = List<Frozen<Choice>>()
-  for verdict in @history {
+  for at, verdict in @history {
+    invariant every index, done in @history[..at] {
+      if done.pick.action is :choice(choice) and is_kept(@history[..at], index, choice) {
+        held.has(choice)
+      }
+    }
+
+    invariant every choice in held {
+      any index in 0..at { is_kept(@history[..at], index, choice) }
+    }
+
     if not verdict.counts() { continue }
     match verdict.pick.action {
       :sale(Sale { item }) => held.retain(choice => choice.name != item.name)
