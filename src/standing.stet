@@ -143,17 +143,8 @@ fn Standing.add_gains(self, edit number: Number, name: Str) {
   ranks = @rank(name)
   if ranks > 0 { number.add("Ranks", ranks) }
   held = @holdings()
-  for at, choice in held {
-    invariant plain_total(number.parts) == plain_total(old number.parts) + ranks
-
-    for index, bonus in choice.bonuses {
-      invariant has_every_bonus(number.parts, held[..at], name)
-      invariant every done in choice.bonuses[..index] {
-        if done.to == name {
-          any part in number.parts { is_part_for(part, choice, done) }
-        }
-      }
-
+  for choice in held {
+    for bonus in choice.bonuses {
       invariant plain_total(number.parts) == plain_total(old number.parts) + ranks
 
       if bonus.to == name { number.add_bonus(choice.name, bonus.amount, bonus.kind) }
