@@ -52,6 +52,7 @@ pub fn show(edit app: App, standing: Standing) {
 pub fn parts_dialog(edit app: App, standing: Standing) {
   opened = figure(standing, app.number_row)
   parts = opened.number.parts
+  width = max(parts.map(part => wording.signed(part.amount).size).max() else 0, 6)
   ui.dialog("parts", "{opened.name} at level {standing.level}", width: :fixed(60), () => {
     ui.column(padding: (1, 0), () => {
       ui.text(opened.about, style: Style { italic: true })
@@ -60,11 +61,17 @@ pub fn parts_dialog(edit app: App, standing: Standing) {
       // Only the parts scroll, so that the total and the keys stay in view. Each number has a list
       // of its own, which starts at the top.
       list = "parts of {opened.name}"
-      ui.scroll_list(list, parts.size, takes_focus: false, height: :fit, at => part_row(parts[at]))
+      ui.scroll_list(
+        list,
+        parts.size,
+        takes_focus: false,
+        height: :fit,
+        at => part_row(parts[at], width),
+      )
       if parts.is_empty() { ui.label("Nothing adds to it yet.", style: styles.muted) }
       ui.separator()
       ui.label(
-        "{unicode.pad_start("= {opened.number.total}", 6)}  {opened.name}",
+        "{unicode.pad_start("= {opened.number.total}", width)}  {opened.name}",
         style: styles.strong,
       )
       (first, end) = ui.visible_items(list)
@@ -80,12 +87,12 @@ pub fn parts_dialog(edit app: App, standing: Standing) {
   })
 }
 
-fn part_row(part: Part) {
+fn part_row(part: Part, width: Int) {
   amount = wording.signed(part.amount)
   source = if part.kind is some(kind) { "{part.source} ({kind})" } else { part.source }
   if part.counts {
-    ui.text("{amount.pad_start(6)}  {source}")
+    ui.text("{amount.pad_start(width)}  {source}")
   } else {
-    ui.text("{"({amount})".pad_start(7)} {source} doesn't stack", style: styles.muted)
+    ui.text("{"({amount})".pad_start(width + 1)} {source} doesn't stack", style: styles.muted)
   }
 }

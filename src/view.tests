@@ -552,6 +552,14 @@ test "points open to show what was earned and spent" {
   expect screen.contains("+20  Harbor Heir, level 1") and screen.contains("-3  Sling, level 1")
 }
 
+test "the coins open to show each sale and entry, lined up however large they are" {
+  var player = Player([wren, "+1000000 Wreck, Sale of Gutting Knife, -7 Sling"])
+  screen = player.press("{right.repeat(4)}\t\r{down.repeat(3)}")
+  expect screen.contains(`│  +1000000  Treasure "Wreck", level 2`)
+  expect screen.contains("│        +1  Sale of Gutting Knife, level 2")
+  expect screen.contains(`│        -7  Expense "Sling", level 2`)
+}
+
 // The rows of the open dialog, on a screen 80 wide, in three groups: above, in and below its parts.
 fn dialog_rows(screen: Str) -> List<List<Text>> {
   var groups: List<List<Text>> = [[]]
