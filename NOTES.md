@@ -64,6 +64,7 @@
 - An owned item's row, and its sale's, say "adds nothing" if it has bonuses and none counts in the
   numbers beside the page. So does an item that can be bought, if those numbers have a bonus as large
   for each of its own, of the same kind. An item that grants points never says it.
+- A later level's page has a heading above each section, and so does the Gear page once it has entries.
 - [ and ] go to the first row of the previous and the next section, and stop at the page's ends.
 - Of two equal bonuses of one kind, the earlier counts. There are no penalties.
 - The numbers beside a page are those at the end of that page's level. A need looks only at what

@@ -4,6 +4,9 @@ background, abilities, skills and gear, and each new level adds a page. If you c
 choice, the later ones that you no longer qualify for are marked `!`. Any number can be opened to
 show its parts, and the result is a sheet of plain text.
 
+The hero's purse is kept too. You can record treasure and expenses, and from level 2 a page offers
+to sell what you own for half its price. Gear whose bonuses are all beaten says "adds nothing".
+
     stet build                             # writes tmp/main
     tmp/main                               # builds a hero, and prints the sheet when you quit
     tmp/main wren.json                     # the same, keeping the hero in a file
@@ -14,7 +17,9 @@ It's laid out for a terminal of 80 by 24 or larger.
 | Key | What it does |
 |-|-|
 | ← → and ↑ ↓ | Turn the page, and move on it |
-| + and - | Take or drop a choice, or one rank. Space and Enter tick or untick |
+| [ and ] | Go to the previous or next section of the page |
+| + and - | Take or drop a choice, a sale or one rank. Space and Enter tick or untick |
+| t and e | Record treasure or an expense, on the Gear page or a later level's. - removes one |
 | Tab | Go to the numbers, where Enter opens one. PgUp and PgDn scroll a long list of parts |
 | l and x | Add a level, or remove the last |
 | m | Go to the next marked choice |
@@ -31,40 +36,50 @@ The game is the data in src/lantern_coast.json. Copy it, edit it, and pass it in
 - A number is its `base`, its `per_level` for each level, the abilities that it `adds`, its ranks and
   its bonuses. A bonus's `kind` has to be one of `bonus_kinds`.
 - A need is `{"level": 4}`, `{"score": ["Might", 2]}` or `{"has": "Brawler"}`.
+- An item that `grants` points can't be sold.
 
 ## What's proved
 These hold for every rulebook and every hero, whenever the code doesn't panic.
 - **Later choices change nothing earlier.** Each choice is judged from those before it. Taking or
-  dropping one leaves the verdicts, numbers and points of every earlier level as they were, and so
-  does adding or removing a level. That each page shows its own level's is only tested.
+  dropping a choice, a sale or an entry leaves the verdicts, numbers and points of every earlier
+  level as they were, and so does adding or removing a level. That each page shows its own level's,
+  and the order within a level, are only tested.
 - **A choice counts exactly when** it has a rank left, its needs are met and it can be paid for.
-  Otherwise the reason for its mark is a true one. Counting ranks, testing one need against the
-  hero, and how a mark is shown, are only tested.
-- **A choice can be taken exactly when** it would count, and each choice below it that counts at its
-  level could still be paid for without the points that it costs. It then counts, at the price that
-  was offered. If it costs too much, the refusal gives the most that could have been paid. That a
-  new background counts, and that a row shows the offer, are only tested.
-- **Only the largest bonus of each kind counts,** once, and a number is the sum of its parts that
-  count. Its bonuses are all those of the choices that count, and no others, and adding one loses no
-  part. Its other parts add up to its base, its level's share, its abilities and its ranks. That the
-  screen and the sheet show all those parts is only tested.
-- **Points spent plus points left equal points earned,** and no level is ever in debt. The parts of a
-  kind of points add up to what's left. Which purse a price or a grant goes to is only tested.
-- **Taking or dropping a choice loses no other,** except that a background replaces the old one.
-  Naming the hero or adding a level loses none, and removing a level loses only its own. The
-  verdicts that the wizard holds are always those of the current hero. Which key does what is only
+  Otherwise the reason for its mark is a true one, with the score that the hero had. Counting ranks,
+  testing one need against the hero, and how a mark is shown, are only tested.
+- **A sale counts exactly when** the item is owned at its turn, an expense when it can be paid in
+  full, and treasure always.
+- **Each purchase is sold at most once,** at a later level, for half of what it cost, rounded down.
+  It had granted no points, and once sold it gives no bonus and isn't counted as owned. Which sales a
+  page offers is only tested.
+- **A choice can be taken exactly when** it would count, and each choice or expense below it that
+  counts at its level could still be paid for without the points that it costs. The same goes for a
+  new expense, while a sale or treasure need only count. It then counts, at the price that was
+  offered. If it costs too much, the refusal gives the most that could have been paid. That a new
+  background counts, that a row shows the offer, and reading what's typed for an entry, are only
   tested.
+- **Only the largest bonus of each kind counts,** once, and a number is the sum of its parts that
+  count. Its bonuses are all those of the choices that count and haven't been sold, and no others,
+  and adding one loses no part. Its other parts add up to its base, its level's share, its abilities
+  and its ranks. That the screen and the sheet show all those parts is only tested.
+- **Points spent plus points left equal points earned,** and no level is ever in debt. The parts of a
+  kind of points add up to what's left. Which purse a price or a grant goes to, and that treasure
+  earns its coins, are only tested.
+- **Taking or dropping a choice, a sale or an entry loses no other,** except that a background
+  replaces the old one. Naming the hero or adding a level loses none, and removing a level loses only
+  its own. The verdicts that the wizard holds are always those of the current hero. Which key does
+  what is only tested.
 - **Any difference from the last saved hero counts as unsaved,** until a save succeeds, and nothing
   but that save writes a file. When it runs, what it writes, and that it doesn't overwrite anyone
   else's change, are only tested.
 
 ## What's only tested
 - Numbers, points, verdicts and what each page offers are compared with a plain model, on random
-  heroes and small random rulebooks.
+  heroes with sales and entries, and small random rulebooks.
 - On such rulebooks, a page looks the same without the later levels, a need is ticked only by what's
   above it, and a marked choice adds nothing to the sheet but its warning.
-- On those rulebooks too, each row shows its price or its mark, and a notice names just the choices
-  that were lost or won back.
+- On those rulebooks too, each row shows its price or its mark, just the right rows say "adds
+  nothing", and a notice names just the choices that were lost or won back.
 - Each kind of change is saved by itself. Saving is also tried with kills, power cuts, a failing disk
   and two runs on one file.
 - The rest of the screen, its keys, undo and reading files have ordinary tests.
@@ -75,7 +90,7 @@ Indexes and arithmetic that aren't proved are checked at run time.
 | In src/ | What it has |
 |-|-|
 | rulebook, rulebook_file | What a rulebook holds, and reading one |
-| hero, pick, hero_file | What the player chose, and saving it |
+| hero, pick, hero_file | What the player chose, sold and recorded, and saving it |
 | number, standing, review | Stacking, a hero's numbers and points, and legality |
 | guarantees | The proofs about a whole review, and about two of them |
 | page, app | The wizard's state and actions |
