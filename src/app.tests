@@ -105,7 +105,14 @@ test "for any rulebook, a new pick takes nothing from its own level, and can be 
     // If it makes a marked pick legal again, that one may use up the points of another.
     was = marked(before).filter(other => other.level == pick.level)
     now = marked(app.verdicts).filter(other => other.level == pick.level)
-    if difference(was, now).is_empty() { expect now == was }
+    if difference(was, now).is_empty() and now != was {
+      // Only a sale may cost its level anything, starting with a choice that needed the item.
+      first = try app.verdicts.first_where(verdict => {
+        not verdict.counts() and difference(now, was).has(verdict.pick)
+      })
+
+      expect pick.action is :sale(_) and first.outcome is :marked(:unmet(:has(_) | :score(_, _), _))
+    }
 
     if rng.below(2) == 0 {
       app.drop_selected()
