@@ -1,12 +1,13 @@
 # Notes
 
 ## Open questions about the spec
-- **Does the row of an item that's been sold say "adds nothing"?** No. The ticket asks it of an owned
-  item's row and its sale's, so it's said only while the item is owned at the end of the page's level.
-- **Does an item with no bonuses say "adds nothing" before it's bought?** No, as it doesn't once it's
-  owned. Only a rulebook other than Lantern Coast can show this.
-- **What if a rulebook is edited so that an item that a saved hero sold grants points?** No page
-  offers that sale, so the file is refused and left alone. The alternative is to mark the sale.
+- **What if the folder already has the file that a hero would be saved as?** The ticket doesn't say,
+  and rule 7 forbids replacing it. The hero gets the first free name of wren-2.json, wren-3.json and
+  so on. The alternative is to fail the save, which would lose every nameless hero but the first.
+- **Should the "Saved as" line mention `--rules`?** It has the ticket's words whatever the rulebook.
+  A hero's file has only the rulebook's title, so the player has to give the same `--rules` again.
+- **What's the exit code if a signal stops a run and its save fails?** With no file given it's 1, as
+  the ticket says. A run that's given a file is as before, and ends by the signal. Should that be 1?
 
 ## Rules that must always hold
 1. A choice counts only if it was legal at the level where I took it. Nothing that I gain later
@@ -20,6 +21,8 @@
 7. My saved hero is never damaged, or replaced by something that I didn't choose.
 8. Each purchase is sold at most once, for no more than it cost, and once sold it gives me nothing.
 9. Nothing that I sell, find or pay changes an earlier level.
+10. If I'm told that my hero was saved, that file opens as the very hero that I left.
+11. If my hero couldn't be saved, I'm told so, and I get the sheet.
 
 ## Other rules that a player would notice
 - A level is judged and shown in this order: treasure, sales, background, abilities, skills, talents,
@@ -33,8 +36,6 @@
   need its price, it's refused. The player can drop those, and take them again after it.
 - A new choice may make a marked one legal again, which then takes the points of another at its
   level. The screen says so, and undo takes it back.
-- A hero is kept between runs if the player names a file. Without one, Ctrl-C ends the run with no
-  sheet.
 - Each kind of points has its own purse, and what isn't spent carries over to the next level.
 - Talents begin at level 2. Later levels offer everything but backgrounds.
 - A choice that isn't legal can't be taken. Nor can one that needs points already spent at its own
@@ -64,6 +65,9 @@
 - An owned item's row, and its sale's, say "adds nothing" if it has bonuses and none counts in the
   numbers beside the page. So does an item that can be bought, if those numbers have a bonus as large
   for each of its own, of the same kind. An item that grants points never says it.
+- "Adds nothing" is said of a bought item only while it's owned at the end of the page's level, so
+  not once it's sold. An item with no bonuses never says it, even before it's bought.
+- A price and what's left both have commas in "costs 5,000 coins, with 1,024 left".
 - A later level's page has a heading above each section, and so does the Gear page once it has entries.
 - [ and ] go to the first row of the previous and the next section, and stop at the page's ends.
 - Of two equal bonuses of one kind, the earlier counts. There are no penalties.
@@ -74,10 +78,23 @@
 - Undo goes back as far as the start of the run.
 - A hero with a file is saved within a quarter of a second of each change, before Ctrl-Z
   suspends the program, and on the way out. Ctrl-C saves too, but prints no sheet and exits with 130.
-- If something else has changed the file, it isn't overwritten. The screen says that the hero isn't
-  saved, and at the end the sheet is printed and the exit code is 1, as for any save that fails.
-  Saving goes on if the file is removed, or comes to hold just what would be saved.
+- A hero with no file is saved in a new one in the current folder when the run ends, by q, Ctrl-C or
+  a signal to stop, and no question is asked. A second Ctrl-C doesn't cut that save short. A hero
+  with no name, choice, entry or added level isn't saved, and nothing is said.
+- That file's name is the hero's final name in lower case, with one hyphen for each run of characters
+  that aren't letters or digits, of any alphabet. A hyphen at the start is dropped, the first 40
+  characters are kept, a hyphen at the end is dropped, and `.json` is added. With nothing left, it's
+  hero.json. A combining accent or vowel sign stays with its letter, and counts as a character.
+- If anything has that name, it's left alone, and -2, -3 and so on are tried before the `.json`.
+- "Saved as wren.json. Give that file to carry on." then goes to standard error, after any sheet. A
+  run that's given a file never says it, and makes no other file.
+- If a save at the end fails, the sheet is printed, then the reason, and the exit code is 1. But a
+  run that was given a file and is stopped by a signal still ends by that signal.
+- If something else has changed a given file, it isn't overwritten. The screen says that the hero
+  isn't saved, and it counts as a save that fails. Saving goes on if the file is removed, or comes to
+  hold just what would be saved.
 - A hero's file is refused, and left alone, if it's for a rulebook with another title, or names a
-  choice, a sale, an entry or a level that the pages don't offer.
+  choice, a sale, an entry or a level that the pages don't offer. That includes the sale of an item
+  that grants points in an edited rulebook.
 - A rulebook is refused if it has an unknown field, a name that's used twice or refers to nothing,
   or an amount outside 0 to 1,000,000.
