@@ -83,6 +83,11 @@ test "a warning about a talent that was taken twice doesn't disown the first" {
     .contains("  ! Level 3: A repeat of Sea Legs doesn't count. It is already taken.")
 }
 
+test "a warning writes a price and what's left alike, with commas" {
+  expect in_one_line(sheet_of(["Wrecker, +994 Wreck, -5000 Boat"]))
+    .contains("It costs 5,000 coins, with 1,024 left.")
+}
+
 test "each entry that counts has a line under its level, and one that's marked has a warning" {
   text = sheet_of(["Wrecker, -1 Toll, Sling, +10 Wreck, -1 Toll", "-99 Boat, -7 Sling"])
   expect in_one_line(text)

@@ -260,6 +260,12 @@ fn Player.press_on(edit self, level: Level, name: Str, keys: Str) -> Text {
   @press(keys)
 }
 
+test "a refusal writes a price and what's left alike, with commas" {
+  var player = Player(["Wrecker, +994 Wreck"])
+  expect player.press("{right.repeat(3)}e5000\rBoat\r")
+    .contains("That expense costs 5,000 coins, with 1,024 left.")
+}
+
 test "treasure pays for expenses, which are marked without it" {
   var player = Player([wren])
   expect player.press("{right.repeat(3)}e6\rInn\r").contains("expense costs 6 coins, with 5 left.")

@@ -25,7 +25,9 @@ pub fn problem(found: Problem, pick: Pick) -> Text {
     :no_more_ranks => if pick.has_ranks() { "has no more ranks" } else { "is already taken" }
     :above_max_rank(most) => "stops at rank {most} at this level"
     :unmet(wanted, _) => "needs {need(wanted)}"
-    :cannot_afford(currency, price, left) => "costs {currency.quantity(price)}, with {left} left"
+    :cannot_afford(currency, price, left) => {
+      "costs {currency.quantity(price)}, with {left.with_commas()} left"
+    }
     :not_owned => "sells an item that isn't owned"
   }
 }
