@@ -1,6 +1,7 @@
 // Keeps a hero in a JSON file. Only the picks are saved, so they're judged afresh on every run.
 import io
 import json { Json }
+import ./file_name
 import ./hero { Hero }
 import ./page { page_of }
 import ./pick { Action, Coins, Entry, Pick, Sale }
@@ -76,6 +77,24 @@ pub fn HeroFile.save(edit self, book: Rulebook, hero: Hero) {
   }
 
   (@hero, @expected, @is_in_doubt) = (hero, [contents], false)
+}
+
+// Saves a hero that has no file yet in the current folder, and returns the file's name. If that
+// name is taken, as by an earlier hero, it's numbered from 2.
+pub fn save_new(book: Rulebook, hero: Hero) -> Text {
+  contents = encode(book, hero)
+  stem = file_name.stem(hero.name else "")
+  var name = "{stem}.json", number = 1
+  loop {
+    io.save_new("./{name}", contents, wait: 5s) catch e {
+      if e.reason is not :exists { fail Unusable { reason: "{e}" } }
+      number += 1
+      name = "{stem}-{number}.json"
+      continue
+    }
+
+    return name
+  }
 }
 
 fn may_hold(path: Path, contents: [u8]) -> Bool {

@@ -1,3 +1,4 @@
+import file_details
 import sim
 import system { FakeDisk }
 import ./helpers { hero_with }
@@ -174,4 +175,40 @@ test "whichever saves fail, a run replaces its own hero and never another's" (tu
     if is_saved { own[run].clear() }
     if after == hero { own[run].push(hero) }
   }
+}
+
+test "a new file is named after its hero, and opens as that hero" (name: Line?) {
+  book = rulebook_file.built_in()
+  var hero = hero_with(book, ["Wrecker, Sling, +10 Wreck", "Sale of Sling, Brawler"])
+  hero.name = name
+  saved_as = save_new(book, hero)
+  expect saved_as == "{file_name.stem(name else "")}.json" and io.list_names(".") == [saved_as]
+  expect HeroFile.open("./{saved_as}", book)?.hero == hero
+}
+
+test "a new file takes the first free name, and leaves alone whatever has the others" {
+  book = rulebook_file.built_in()
+  (first, second) = (hero_with(book, ["Wrecker"]), hero_with(book, ["Smuggler"]))
+  expect save_new(book, first) == "hero.json"
+  io.save("hero-2.json", "shopping list")
+  io.make_folders("hero-3.json")
+  file_details.make_symlink("nowhere.json", "hero-4.json")
+  io.save("hero-6.json", "")
+
+  expect save_new(book, second) == "hero-5.json"
+  expect HeroFile.open("hero-5.json", book)?.hero == second
+  expect HeroFile.open("hero.json", book)?.hero == first
+  expect io.read_text("hero-2.json") == "shopping list" and not io.exists("nowhere.json")
+}
+
+test "whatever fails, a new file that's been named holds its hero, and an old one is untouched" {
+  book = rulebook_file.built_in()
+  (first, second) = (hero_with(book, ["Wrecker"]), hero_with(book, ["Smuggler"]))
+  _ = save_new(book, first)
+  var saved_as: Text? = none
+  simulate(() => { saved_as = save_new(book, second) } catch _ {})
+  Disk.restart(Sim.below(9))
+
+  expect HeroFile.open("hero.json", book)?.hero == first
+  if saved_as is some(name) { expect HeroFile.open("./{name}", book)?.hero == second }
 }
