@@ -1,6 +1,11 @@
 # Notes
 
 ## Open questions about the spec
+- **May the program lose its limit on files, so that one kind of link works again?** To save a hero
+  under any name, package.stet allows `./*.json`. The runtime then refuses a given hero or rulebook
+  that's reached by a symbolic link named `*.json` in the current folder, if the link leads
+  elsewhere. That used to open. The player is told where the link leads, and can give that path.
+  Only `may edit anything` allows both, and that's no limit at all, so it's left to the owner.
 - **What if the folder already has the file that a hero would be saved as?** The ticket doesn't say,
   and rule 7 forbids replacing it. The hero gets the first free name of wren-2.json, wren-3.json and
   so on. The alternative is to fail the save, which would lose every nameless hero but the first.

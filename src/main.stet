@@ -4,8 +4,10 @@
 import cli
 import io
 import screen_io { ScreenIo }
+import sockets
 import system
 import terminal
+import unix
 import extra/term_ui as ui
 import ./app { App }
 import ./hero { Hero }
@@ -16,8 +18,8 @@ import ./sheet { sheet }
 import ./styles
 import ./view
 
-// Nothing writes a file without going through the checks in `save`.
-claim never uses files except [files.read, HeroFile.save]
+// Nothing writes a file without going through the checks in `save`, unless its name is free.
+claim never uses files except [files.read, HeroFile.save, io.save_new]
 
 // Builds a hero for a tabletop game, and prints the character sheet.
 data Options {
@@ -55,6 +57,19 @@ fn State.save(edit self) {
   file.save(@app.book, @app.hero) catch e { @save_problem = e.reason }
 }
 
+// Returns the name of the file that was made, if one was.
+fn State.save_in_new_file(edit self) -> Text? {
+  if @app.hero == Hero.new() { return none }
+
+  // This is the hero's only save, so a second Ctrl-C mustn't cut it short.
+  sockets.ignore_signals([:int, :term, :hup, :quit], () => {
+    hero_file.save_new(@app.book, @app.hero) catch e {
+      @save_problem = e.reason
+      none
+    }
+  })
+}
+
 // A save that fails is tried again, and its reason stays on the screen until one works.
 fn show(edit state: State) {
   // No timer runs while Ctrl-Z has the program suspended.
@@ -69,25 +84,27 @@ fn show(edit state: State) {
 }
 
 // Takes over the terminal, runs the view until it ends, and then puts the terminal back.
-fn run_on_screen(edit state: State) -> ui.Ending {
-  (ending, received) = terminal.full_screen(time_to_stop, screen => with ScreenIo = screen.io() {
+fn run_on_screen(edit state: State) -> (ui.Ending, unix.SignalKind?) {
+  terminal.full_screen(time_to_stop, screen => with ScreenIo = screen.io() {
     ui.run(edit state, (edit draft, edit provider) => with ui.View = edit provider {
       show(edit draft)
     })
   }) catch e {
     fail Failure { message: "can't use the terminal: {e}" }
   }
-
-  // If a signal stopped the program, it exits by that signal once main has returned.
-  if received is some(signal) { Signals.exit_with_signal(signal) }
-  ending
 }
 
 fn run_wizard(book: Rulebook, path: Path?) -> u8 {
   var file: HeroFile? = none
   if path is some(named) { file = open_hero(named, book) else HeroFile.new(named) }
   var state = State { app: App.new(book, file?.hero else Hero.new()), file }
-  ending = run_on_screen(edit state)
+  (ending, received) = run_on_screen(edit state)
+  saved_as = if path is none { state.save_in_new_file() } else { none }
+
+  // If a signal stopped the program, it exits by that signal once main has returned, unless that
+  // would hide that a hero with no file was lost.
+  is_lost = path is none and state.save_problem is not none
+  if received is some(signal) and not is_lost { Signals.exit_with_signal(signal) }
 
   if state.has_unsaved_changes() { state.save() }
   if ending is :quit or state.save_problem is not none {
@@ -96,6 +113,10 @@ fn run_wizard(book: Rulebook, path: Path?) -> u8 {
 
   if state.save_problem is some(reason) {
     fail Failure { message: "can't save the hero, whose choices are on the sheet above: {reason}" }
+  }
+
+  if saved_as is some(name) {
+    io.print_error("Saved as {name}. Give that file to carry on.")
   }
 
   match ending {

@@ -1,7 +1,10 @@
 // These tests run the real main on a simulated machine, where waiting takes no time.
+import file_details
+import io
 import extra/tui
 import server/scenarios {
-  HostProcess, becomes_true, read_file, run_command, set_disk_fault, start_command, write_file,
+  HostProcess, becomes_true, main_host, read_file, run_command, set_disk_fault, start_command,
+  write_file,
 }
 
 const right = "\x1b[C"
@@ -295,5 +298,208 @@ test "it says so if there's no terminal, or nothing to print" with scenarios {
     expect result.exit_code == 1 and result.stderr.contains("can't use the terminal")
     expect run_command("wren.json --print").exit_code == 1
     expect run_command("--print").exit_code == 2
+  })
+}
+
+// The rest are runs that are given no file.
+
+// What the run printed once it had put the terminal back.
+fn last_words(run: HostProcess) -> Text {
+  (run.terminal_output().cut_text("\x1b[?1049l").1 else "still full-screen").replace("\r", "")
+}
+
+// The simulated machine starts with a folder named data.
+fn folder() -> List<Text> {
+  main_host().run_function(() => io.list_names(".")).filter(name => name != "data")
+}
+
+fn sheet_in(file: Str) -> Text { run_command("{file} --print").stdout }
+
+fn saved_as(file: Str) -> Text { "Saved as {file}. Give that file to carry on.\n" }
+
+fn finished(keys: Str) -> HostProcess {
+  run = started("")
+  run.type_text("{keys}q")
+  expect run.wait_for_exit(2s) == 0
+  run
+}
+
+// Takes Wrecker, two ranks of Might, a Gutting Knife, an Oilskin Coat and a Sharkskin Jack.
+const build_wren = " {right}++{right}{right} {down.repeat(4)} {down} nWren\r"
+
+test "q prints the sheet, and then says where the hero is" with scenarios {
+  scenarios.run(main, autostart: false, () => {
+    run = finished(build_wren)
+    printed = sheet_in("wren.json")
+    expect last_words(run) == printed + saved_as("wren.json") and folder() == ["wren.json"]
+    expect printed.contains("Wren, level 1 Wrecker")
+    expect printed.contains("Wrecker, Might +2, Gutting Knife, Oilskin Coat,")
+    expect printed.contains("Coins                  25        5         30")
+  })
+}
+
+test "Ctrl-C keeps eight levels with a sale and entries, and prints no sheet" with scenarios {
+  scenarios.run(main, autostart: false, () => {
+    run = started("")
+    run.type_text("{build_wren}llllllt10\rWreck\rl{down}{down} e4\rInn\r\x03")
+    expect run.wait_for_exit(2s) == 130 and last_words(run) == saved_as("wren.json")
+
+    again = started("wren.json")
+    press(again, right.repeat(9), "Wreck            +10 coins")
+    press(again, right, "[x] Sharkskin Jack")
+    press(again, end, "Inn              -4 coins")
+    printed = sheet_in("wren.json")
+    expect printed.contains("Guard               11 ")
+    expect printed.contains("Coins                  29      234        263")
+  })
+}
+
+test "a signal to stop keeps the hero, and still ends the run" with scenarios {
+  (signal, code) = each((unix.SignalKind.hup, 129), (:int, 130), (:quit, 131), (:term, 143))
+  scenarios.run(main, autostart: false, () => {
+    run = started("")
+    press(run, " nWren\r", "Wren, level 1 Wrecker")
+    run.signal(signal)
+    expect run.wait_for_exit(2s) == code and last_words(run) == saved_as("wren.json")
+    expect printed_title() == "Wren, level 1 Wrecker"
+  })
+}
+
+test "a second Ctrl-C doesn't cut a slow save short" with scenarios {
+  scenarios.run(main, autostart: false, () => {
+    run = started("")
+    set_disk_fault(:slow(1s))
+    run.type_text(" nWren\r\x03")
+    scenarios.wait(500ms)
+    run.signal(:int)
+    expect run.wait_for_exit(10s) == 130 and last_words(run) == saved_as("wren.json")
+    expect printed_title() == "Wren, level 1 Wrecker"
+  })
+}
+
+test "the file is in the current folder, and has the name as it was typed" with scenarios {
+  (name, file) = each(
+    ("Old Tom O'Shea, Jr.", "old-tom-o-shea-jr.json"),
+    ("../Élodie 2", "élodie-2.json"),
+    ("???", "hero.json"),
+    ("{"a".repeat(39)} b", "{"a".repeat(39)}.json"),
+  )
+  scenarios.run(main, autostart: false, () => {
+    expect last_words(finished("n{name}\r")).ends_with(saved_as(file)) and folder() == [file]
+    expect sheet_in(file).contains("\n{name}, level 1\n")
+  })
+}
+
+test "any one change is enough to be kept, and a nameless hero stays nameless" with scenarios {
+  (keys, line) = each(
+    ("{down} ", "A nameless hero, level 1 Smuggler"),
+    ("l", "A nameless hero, level 2"),
+    ("{right.repeat(3)}t10\rWreck\r", `Treasure "Wreck": +10 coins`),
+  )
+  scenarios.run(main, autostart: false, () => {
+    expect last_words(finished(keys)) == sheet_in("hero.json") + saved_as("hero.json")
+    expect sheet_in("hero.json").contains(line) and folder() == ["hero.json"]
+  })
+}
+
+test "a hero that's as it began isn't saved, and nothing is said" with scenarios {
+  keys = each("", "{down} u", "lxy", "nWren\rn\x15\r")
+  scenarios.run(main, autostart: false, () => {
+    words = last_words(finished(keys))
+    expect words.contains("A nameless hero, level 1\n") and not words.lower_ascii().contains("save")
+
+    run = started("")
+    run.type_text("{keys}\x03")
+    expect run.wait_for_exit(2s) == 130 and last_words(run) == "" and folder().is_empty()
+  })
+}
+
+test "only the name at the end makes a file" with scenarios {
+  scenarios.run(main, autostart: false, () => {
+    run = started("")
+    press(run, "nWren\r", "Wren, level 1")
+    scenarios.wait(1s)
+    run.type_text("n\x15Kit\rq")
+    expect run.wait_for_exit(2s) == 0 and folder() == ["kit.json"]
+  })
+}
+
+test "naming a hero that was given a file makes no second one" with scenarios {
+  scenarios.run(main, autostart: false, () => {
+    run = started("party.json")
+    run.type_text("nWren\rq")
+    expect run.wait_for_exit(2s) == 0 and folder() == ["party.json"]
+    expect last_words(run) == sheet_in("party.json")
+  })
+}
+
+test "in a folder that can't be written, the sheet is printed and then the reason" with scenarios {
+  way_out = each("\x03", "q", "a signal")
+  scenarios.run(main, autostart: false, () => {
+    main_host().run_function(() => file_details.chmod(".", 0o555))
+    run = started("")
+    press(run, " ", "[x] Wrecker")
+    if way_out == "a signal" { run.signal(:term) } else { run.type_text(way_out) }
+    expect run.wait_for_exit(2s) == 1 and folder().is_empty()
+
+    (printed, reason) = last_words(run).cut_text("hero: can't save the hero")
+    expect printed.count("A nameless hero, level 1 Wrecker") == 1
+      and (try reason).contains("denied")
+    expect not last_words(run).contains("Saved as")
+  })
+}
+
+test "an earlier hero of the same name is left alone" with scenarios {
+  scenarios.run(main, autostart: false, () => {
+    write_file("wren.json", wren)
+    run = finished("{down} nWREN!\r")
+    expect last_words(run) == sheet_in("wren-2.json") + saved_as("wren-2.json")
+    expect read_file("wren.json") == wren
+  })
+}
+
+test "runs that end at once with the same name each get a file of their own" with scenarios {
+  scenarios.run(main, autostart: false, () => {
+    runs = [started(""), started(""), started("")]
+    set_disk_fault(:slow(100ms))
+    for index, run in runs { run.type_text("{down.repeat(index)} q") }
+    for run in runs { expect run.wait_for_exit(10s) == 0 }
+
+    files = folder()
+    expect files == ["hero-2.json", "hero-3.json", "hero.json"]
+    for file in files {
+      expect runs.count(run => last_words(run) == sheet_in(file) + saved_as(file)) == 1
+    }
+  })
+}
+
+test "after a kill, a power cut or a disk error, what the run said of saving is true"
+    with scenarios {
+  scenarios.run(main, autostart: false, () => {
+    write_file("wren.json", wren)
+    var exit_code: Int? = none, words = "", has_started = false
+    simulate(() => {
+      run = start_command("", has_terminal: true)
+      has_started = becomes_true(2s, () => screen(run).contains("Where do you come from?"))
+      run.type_text("{down} nWren\rq")
+      exit_code = run.wait_for_exit(60s)
+      words = last_words(run)
+    })
+
+    expect read_file("wren.json") == wren
+
+    // One of the faults breaks standard error, so a run that succeeds may have no way to say so.
+    if exit_code == 0 {
+      expect sheet_in("wren-2.json").contains("Wren, level 1 Smuggler")
+    }
+
+    if words.contains("Saved as") {
+      expect words == sheet_in("wren-2.json") + saved_as("wren-2.json")
+    }
+
+    // A run that couldn't take over the terminal never had a hero.
+    if exit_code == 1 and has_started {
+      expect words.contains("Wren, level 1 Smuggler") and words.contains("can't save the hero")
+    }
   })
 }
