@@ -8,9 +8,16 @@ The hero's purse is kept too. You can record treasure and expenses, and from lev
 to sell what you own for half its price. Gear whose bonuses are all beaten says "adds nothing".
 
     stet build                             # writes tmp/main
-    tmp/main                               # builds a hero, and prints the sheet when you quit
-    tmp/main wren.json                     # the same, keeping the hero in a file
+    tmp/main                               # builds a hero, and saves it when you quit
+    tmp/main wren.json                     # keeps the hero in that file, or carries on from it
     tmp/main wren.json --print > wren.txt  # only prints the sheet
+
+Quitting with `q` prints the sheet. If you gave no file, the hero is also saved in the current folder,
+in a file named after them, such as wren.json, or hero.json if they have no name. Ctrl-C or a signal
+to stop saves in the same way, but prints no sheet. A file that's already there is never replaced, so
+a second Wren is wren-2.json. The last line says which file to give to carry on, along with the same
+`--rules` if you used that. A hero that's still as it began isn't saved. If a save fails, you get the
+sheet and the reason.
 
 It's laid out for a terminal of 80 by 24 or larger.
 
@@ -90,7 +97,7 @@ Indexes and arithmetic that aren't proved are checked at run time.
 | In src/ | What it has |
 |-|-|
 | rulebook, rulebook_file | What a rulebook holds, and reading one |
-| hero, pick, hero_file | What the player chose, sold and recorded, and saving it |
+| hero, pick, hero_file, file_name | What the player chose, sold and recorded, and saving it |
 | number, standing, review | Stacking, a hero's numbers and points, and legality |
 | guarantees | The proofs about a whole review, and about two of them |
 | page, app | The wizard's state and actions |

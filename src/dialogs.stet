@@ -16,7 +16,8 @@ const keys: List<(Text, Text)> = [
   ("m", "Go to the next marked choice"),
   ("n", "Name the hero"),
   ("u", "Undo"),
-  ("q", "Quit, and print the sheet"),
+  ("q", "Quit, print the sheet and save the hero. With no file"),
+  ("", "given, it goes in this folder, named after the hero"),
 ]
 
 const rules = [

@@ -1,6 +1,7 @@
 // hero [FILE] [--rules RULEBOOK] [--print]
 //
-// Builds a hero for a tabletop game, a page at a time, and prints the sheet at the end.
+// Builds a hero for a tabletop game, a page at a time, and at the end saves it and prints the
+// sheet.
 import cli
 import io
 import screen_io { ScreenIo }
@@ -21,7 +22,8 @@ import ./view
 // Nothing writes a file without going through the checks in `save`, unless its name is free.
 claim never uses files except [files.read, HeroFile.save, io.save_new]
 
-// Builds a hero for a tabletop game, and prints the character sheet.
+// Builds a hero for a tabletop game, and prints the character sheet. With no FILE, quitting saves
+// the hero in the current folder, in a new file named after them.
 data Options {
   file: cli.File?,   // keep the hero in FILE, and carry on from it if it's there
   rules: cli.File?,  // use this rulebook in place of Lantern Coast

@@ -503,3 +503,9 @@ test "after a kill, a power cut or a disk error, what the run said of saving is 
     }
   })
 }
+
+test "--help says what quitting does" with scenarios {
+  scenarios.run(main, autostart: false, () => {
+    expect run_command("--help").stdout.contains("With no FILE, quitting saves")
+  })
+}

@@ -731,6 +731,8 @@ test "help opens and closes" {
   help = player.press("?")
   expect help.contains("Only the largest bonus") and help.contains("Esc close")
   expect help.contains("[ ]     Go to the previous") and help.contains("t e     Record treasure")
+  expect help.contains("q       Quit, print the sheet and save the hero. With no file")
+  expect help.contains("given, it goes in this folder, named after the hero")
   expect not player.press("?").contains("Only the largest bonus")
 }
 
