@@ -77,8 +77,13 @@ These hold for every rulebook and every hero, whenever the code doesn't panic.
   its own. The verdicts that the wizard holds are always those of the current hero. Which key does
   what is only tested.
 - **Any difference from the last saved hero counts as unsaved,** until a save succeeds, and nothing
-  but that save writes a file. When it runs, what it writes, and that it doesn't overwrite anyone
+  but that save can replace a file. When it runs, what it writes, and that it doesn't overwrite anyone
   else's change, are only tested.
+- **Keeping a hero that has no file replaces nothing.** The save either makes a new file from the
+  hero as you left it and gives that file's name, or gives a reason why not. "Saved as" is only said
+  once a file has been made. None is made for a hero that's as it began, or in this way by a run that
+  was given a file. Which name is chosen, that every way out saves, that the file opens as the same
+  hero, and printing the name, or the sheet and the reason, are only tested.
 
 ## What's only tested
 - Numbers, points, verdicts and what each page offers are compared with a plain model, on random
@@ -88,7 +93,8 @@ These hold for every rulebook and every hero, whenever the code doesn't panic.
 - On those rulebooks too, each row shows its price or its mark, just the right rows say "adds
   nothing", and a notice names just the choices that were lost or won back.
 - Each kind of change is saved by itself. Saving is also tried with kills, power cuts, a failing disk
-  and two runs on one file.
+  and two runs on one file. Keeping a hero that has no file is tried with the same faults, a second
+  Ctrl-C, a terminal that's closed, and three runs that want one name.
 - The rest of the screen, its keys, undo and reading files have ordinary tests.
 
 Indexes and arithmetic that aren't proved are checked at run time.

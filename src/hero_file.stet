@@ -82,11 +82,21 @@ pub fn HeroFile.save(edit self, book: Rulebook, hero: Hero) {
 // Saves a hero that has no file yet in the current folder, and returns the file's name. If that
 // name is taken, as by an earlier hero, it's numbered from 2.
 pub fn save_new(book: Rulebook, hero: Hero) -> Text {
+  // The name that's returned is that of a file that was just made, with this hero in it.
+  claim if succeeds {
+    last io.save_new(path, written) returned _
+      and identical(path, in_folder(result))
+      and written == encode(book, hero).bytes
+  }
+
+  // No file is replaced or removed.
+  claim never uses files except [io.save_new]
+
   contents = encode(book, hero)
   stem = file_name.stem(hero.name else "")
   var name = "{stem}.json", number = 1
   loop {
-    io.save_new("./{name}", contents, wait: 5s) catch e {
+    io.save_new(in_folder(name), contents, wait: 5s) catch e {
       if e.reason is not :exists { fail Unusable { reason: "{e}" } }
       number += 1
       name = "{stem}-{number}.json"
@@ -96,6 +106,8 @@ pub fn save_new(book: Rulebook, hero: Hero) -> Text {
     return name
   }
 }
+
+fn in_folder(name: Str) -> Path { "./{name}" }
 
 fn may_hold(path: Path, contents: [u8]) -> Bool {
   found = io.read(path) catch e { return e.reason is not :missing }

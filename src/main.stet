@@ -61,6 +61,11 @@ fn State.save(edit self) {
 
 // Returns the name of the file that was made, if one was.
 fn State.save_in_new_file(edit self) -> Text? {
+  // A hero that has changed at all is either saved, or has a reason why not.
+  claim if @app.hero != Hero.new() { result is not none or @save_problem is not none }
+  claim if result is some(name) { hero_file.save_new(@app.book, @app.hero) returned name }
+  claim if @app.hero == Hero.new() { hero_file.save_new never called }
+
   if @app.hero == Hero.new() { return none }
 
   // This is the hero's only save, so a second Ctrl-C mustn't cut it short.
@@ -97,6 +102,11 @@ fn run_on_screen(edit state: State) -> (ui.Ending, unix.SignalKind?) {
 }
 
 fn run_wizard(book: Rulebook, path: Path?) -> u8 {
+  claim if path is not none { hero_file.save_new never called }
+
+  // The player is only told of a new file once it's been made.
+  claim before io.print_error(_) { hero_file.save_new returned _ }
+
   var file: HeroFile? = none
   if path is some(named) { file = open_hero(named, book) else HeroFile.new(named) }
   var state = State { app: App.new(book, file?.hero else Hero.new()), file }
