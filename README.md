@@ -46,44 +46,45 @@ The game is the data in src/lantern_coast.json. Copy it, edit it, and pass it in
 - An item that `grants` points can't be sold.
 
 ## What's proved
-These hold for every rulebook and every hero, whenever the code doesn't panic.
+These hold for every rulebook and every hero, whenever the code doesn't panic. The proofs cover what
+the program works out. What the screen and the sheet show of it, which key does what, and reading
+what you type are only tested.
 - **Later choices change nothing earlier.** Each choice is judged from those before it. Taking or
-  dropping a choice, a sale or an entry leaves the verdicts, numbers and points of every earlier
-  level as they were, and so does adding or removing a level. That each page shows its own level's,
-  and the order within a level, are only tested.
-- **A choice counts exactly when** it has a rank left, its needs are met and it can be paid for.
-  Otherwise the reason for its mark is a true one, with the score that the hero had. Counting ranks,
-  testing one need against the hero, and how a mark is shown, are only tested.
-- **A sale counts exactly when** the item is owned at its turn, an expense when it can be paid in
-  full, and treasure always.
-- **Each purchase is sold at most once,** at a later level, for half of what it cost, rounded down.
-  It had granted no points, and once sold it gives no bonus and isn't counted as owned. Which sales a
-  page offers is only tested.
-- **A choice can be taken exactly when** it would count, and each choice or expense below it that
-  counts at its level could still be paid for without the points that it costs. The same goes for a
-  new expense, while a sale or treasure need only count. It then counts, at the price that was
-  offered. If it costs too much, the refusal gives the most that could have been paid. That a new
-  background counts, that a row shows the offer, and reading what's typed for an entry, are only
+  dropping a choice, a sale, treasure or an expense leaves the marks, numbers and points of every
+  earlier level as they were. So does adding or removing a level. The order within a level is only
   tested.
-- **Only the largest bonus of each kind counts,** once, and a number is the sum of its parts that
-  count. Its bonuses are all those of the choices that count and haven't been sold, and no others,
-  and adding one loses no part. Its other parts add up to its base, its level's share, its abilities
-  and its ranks. That the screen and the sheet show all those parts is only tested.
-- **Points spent plus points left equal points earned,** and no level is ever in debt. The parts of a
-  kind of points add up to what's left. Which purse a price or a grant goes to, and that treasure
-  earns its coins, are only tested.
-- **Taking or dropping a choice, a sale or an entry loses no other,** except that a background
-  replaces the old one. Naming the hero or adding a level loses none, and removing a level loses only
-  its own. The verdicts that the wizard holds are always those of the current hero. Which key does
-  what is only tested.
-- **Any difference from the last saved hero counts as unsaved,** until a save succeeds, and nothing
-  but that save can replace a file. When it runs, what it writes, and that it doesn't overwrite anyone
-  else's change, are only tested.
-- **Keeping a hero that has no file replaces nothing.** The save either makes a new file from the
-  hero as you left it and gives that file's name, or gives a reason why not. "Saved as" is only said
-  once a file has been made. None is made for a hero that's as it began, or in this way by a run that
-  was given a file. Which name is chosen, that every way out saves, that the file opens as the same
-  hero, and printing the name, or the sheet and the reason, are only tested.
+- **A choice counts exactly when** it has a rank left, its needs are met and it can be paid for.
+  Otherwise it's marked, for a reason that's true. Counting your ranks, and checking each need
+  against your hero, are only tested.
+- **A sale counts exactly when** you own the item at that point. An expense counts exactly when you
+  can pay it in full, and treasure always counts.
+- **Each purchase is sold at most once,** at a later level, for half of what it cost, rounded down.
+  Once it's sold, you don't own it and it gives no bonus. An item that grants points is never sold.
+  Which sales a page offers is only tested.
+- **You can take a choice or record an expense exactly when** it would count, and its price leaves
+  enough for everything that counts below it at its level. A sale or treasure only has to count. Once
+  taken, it does count, at the price that was offered, though for a background that's only tested.
+  If it costs too much, the refusal gives the most that you could have paid.
+- **Only the largest bonus of each kind counts,** and only once. A number is the sum of its base, its
+  share from levels, its abilities, its ranks and the bonuses that count. Its bonuses come from all
+  the choices that count and haven't been sold, and from nothing else.
+- **Points spent plus points left equal points earned,** and no level is ever in debt. The parts of
+  each kind of points add up to what's left. That each price, grant, treasure and expense is entered
+  in the right purse, and in full, is only tested.
+- **Taking or dropping one thing loses no other,** except that a background replaces the old one.
+  Naming the hero or adding a level loses nothing, and removing a level loses only what was on it.
+  The marks are always up to date.
+- **A changed hero counts as unsaved until a save succeeds,** and only that save can replace a file.
+  "Changed" means since this run last read or saved the file, so it doesn't cover a file that
+  something else removes or replaces afterwards. When the save runs, what it writes, and that it
+  doesn't overwrite anyone else's change, are only tested.
+- **Saving a hero that has no file replaces nothing.** If that save runs, it makes a new file or has
+  a reason why not, and "Saved as" is only said once a file has been made. No new file is made for a
+  hero that's still as it began, or beside a file that you gave. It isn't proved that every way of
+  quitting gets as far as that save. The file's name, that it opens as the same hero, and that
+  you're told of a failure, are only tested.
+
+REVIEWS.md has two known ways to lose a hero, which these proofs don't rule out.
 
 ## What's only tested
 - Numbers, points, verdicts and what each page offers are compared with a plain model, on random
