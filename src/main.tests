@@ -301,7 +301,7 @@ test "it says so if there's no terminal, or nothing to print" with scenarios {
   })
 }
 
-// The rest are runs that are given no file.
+// These are runs that are given no file.
 
 // What the run printed once it had put the terminal back.
 fn last_words(run: HostProcess) -> Text {
@@ -507,5 +507,59 @@ test "after a kill, a power cut or a disk error, what the run said of saving is 
 test "--help says what quitting does" with scenarios {
   scenarios.run(main, autostart: false, () => {
     expect run_command("--help").stdout.contains("With no FILE, quitting saves")
+  })
+}
+
+// The rest are about how a run ends.
+
+const kit = `{"rulebook":"Lantern Coast","name":"Kit","levels":[[]]}`
+const ctrl_c = "\x03"
+const changed_file = "hero: can't save the hero, whose choices are on the sheet above: something else has changed the file\n"
+
+fn remove_file(name: Str) { main_host().run_function(() => io.remove("./{name}")) }
+
+// Takes Wrecker, names the hero Wren, adds two levels, and waits a second.
+fn with_wren_built(arguments: Str) -> HostProcess {
+  run = started(arguments)
+  press(run, " nWren\rll", "Wren, level 3 Wrecker")
+  scenarios.wait(1s)
+  run
+}
+
+test "a file that's removed after the last change is written again" with scenarios {
+  (key, code) = each((ctrl_c, 130), ("q", 0))
+  scenarios.run(main, autostart: false, () => {
+    run = with_wren_built("wren.json")
+    remove_file("wren.json")
+    run.type_text(key)
+    expect run.wait_for_exit(2s) == code and printed_title() == "Wren, level 3 Wrecker"
+    expect last_words(run) == if key == "q" { sheet_in("wren.json") } else { "" }
+  })
+}
+
+test "a file that's replaced after the last change is left alone, and the save fails"
+    with scenarios {
+  key = each(ctrl_c, "q")
+  scenarios.run(main, autostart: false, () => {
+    run = with_wren_built("wren.json")
+    printed = sheet_in("wren.json")
+    write_file("wren.json", kit)
+    run.type_text(key)
+    expect run.wait_for_exit(2s) == 1 and read_file("wren.json") == kit
+    expect last_words(run) == printed + changed_file
+  })
+}
+
+test "a run that only turned the pages doesn't mind what became of its file" with scenarios {
+  is_removed = each(false, true)
+  scenarios.run(main, autostart: false, () => {
+    write_file("wren.json", wren)
+    printed = sheet_in("wren.json")
+    run = started("wren.json")
+    press(run, "{right}{right}", "Skills: 6 skill points left")
+    if is_removed { remove_file("wren.json") } else { write_file("wren.json", kit) }
+    run.type_text("q")
+    expect run.wait_for_exit(2s) == 0 and last_words(run) == printed
+    expect if is_removed { folder().is_empty() } else { read_file("wren.json") == kit }
   })
 }
