@@ -563,3 +563,65 @@ test "a run that only turned the pages doesn't mind what became of its file" wit
     expect if is_removed { folder().is_empty() } else { read_file("wren.json") == kit }
   })
 }
+
+table WayOut | key: Str | signal: unix.SignalKind? | exit_code: Int {
+  q          | "q"      | none                     | 0
+  ctrl_c     | "\x03"   | none                     | 130
+  sighup     | ""       | :hup                     | 129
+  sigint     | ""       | :int                     | 130
+  sigquit    | ""       | :quit                    | 131
+  sigterm    | ""       | :term                    | 143
+}
+
+fn leave(run: HostProcess, way: WayOut) {
+  if way.signal is some(signal) { run.signal(signal) } else { run.type_text(way.key) }
+}
+
+type Event = add_level | remove_level | remove_file | replace_file
+
+test "whatever becomes of the file, and whenever, it ends with my hero or I'm told that it doesn't" (
+  events: List<Event>,
+  way: WayOut,
+) with scenarios {
+  scenarios.run(main, autostart: false, () => {
+    write_file("wren.json", wren)
+    run = started("wren.json")
+    var level = 2, has_changed = false, is_replaced = false
+    for event in events.first_items(6) {
+      match event {
+        :add_level => {
+          (level, has_changed) = (level + 1, true)
+          run.type_text("l")
+        }
+        :remove_level => if level > 1 {
+          (level, has_changed) = (level - 1, true)
+          run.type_text("xy")
+        }
+        :remove_file => {
+          is_replaced = false
+          remove_file("wren.json")
+        }
+        :replace_file => {
+          is_replaced = true
+          write_file("wren.json", kit)
+        }
+      }
+
+      scenarios.wait(300ms)
+    }
+
+    before = read_file("wren.json")
+    leave(run, way)
+    is_lost = has_changed and is_replaced
+    expect run.wait_for_exit(2s) == if is_lost and way.signal is none { 1 } else { way.exit_code }
+
+    (title, words) = ("Wren, level {level} Wrecker", last_words(run))
+    expect words.contains(title) == (is_lost or way is :q)
+    expect if is_lost { words.ends_with(changed_file) } else { not words.contains("save") }
+    if has_changed and not is_replaced {
+      expect printed_title() == title
+    } else {
+      expect read_file("wren.json") == before
+    }
+  })
+}
