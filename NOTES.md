@@ -27,7 +27,9 @@
 8. Each purchase is sold at most once, for no more than it cost, and once sold it gives me nothing.
 9. Nothing that I sell, find or pay changes an earlier level.
 10. If I'm told that my hero was saved, that file opens as the very hero that I left.
-11. If my hero couldn't be saved, I'm told so, and I get the sheet.
+11. However I quit or stop a run in which I changed my hero, its file then holds that hero, or I'm
+    told that it doesn't and get the sheet, if my terminal can still print.
+12. Quitting never overwrites what something else has put in my file.
 
 ## Other rules that a player would notice
 - A level is judged and shown in this order: treasure, sales, background, abilities, skills, talents,
@@ -98,6 +100,9 @@
 - If something else has changed a given file, it isn't overwritten. The screen says that the hero
   isn't saved, and it counts as a save that fails. Saving goes on if the file is removed, or comes to
   hold just what would be saved.
+- However a run ends, a file that it has saved is checked. If it was removed it's written again, and
+  if it was replaced that's a save that fails. A run that has saved nothing, and has nothing to save,
+  writes nothing and says nothing, whatever became of its file.
 - A hero's file is refused, and left alone, if it's for a rulebook with another title, or names a
   choice, a sale, an entry or a level that the pages don't offer. That includes the sale of an item
   that grants points in an edited rulebook.

@@ -29,6 +29,7 @@ pub type HeroFile {
   pub readonly hero: Hero,    // What was last read or saved.
   expected: List<List<u8>>,   // What the file may hold, if nobody else has changed it.
   is_in_doubt: Bool = false,  // The last save failed, though it may still have been written.
+  has_saved: Bool = false,
 }
 
 // Returns none if there's no such file.
@@ -50,11 +51,25 @@ pub fn HeroFile.is_behind(self, hero: Hero) -> Bool {
   @hero != hero or @is_in_doubt
 }
 
+// Once a run has saved its hero, it answers for the file, which may since have been removed or
+// replaced. This reads the file, so it's only asked when the run ends.
+pub fn HeroFile.needs_last_save(self, hero: Hero) -> Bool {
+  claim if @is_behind(hero) { result }
+  claim if @has_saved and not result {
+    last read_back returned some(found) and @expected.has(found)
+  }
+
+  if @is_behind(hero) { return true }
+  if not @has_saved { return false }
+  found = read_back(@path) catch _ { return true }  // The save will say what's wrong.
+  not (found is some(bytes) and @expected.has(bytes))
+}
+
 // Refuses to overwrite what another run, or the player's editor, has put in the file.
 pub fn HeroFile.save(edit self, book: Rulebook, hero: Hero) {
   // A hero is only taken to be saved once the file has been updated.
   claim if succeeds {
-    io.update returned _ and @hero == hero and not @is_behind(hero)
+    io.update returned _ and @hero == hero and not @is_behind(hero) and @has_saved
   }
 
   claim if fails {
@@ -76,7 +91,7 @@ pub fn HeroFile.save(edit self, book: Rulebook, hero: Hero) {
     fail Unusable { reason: "{e}" }
   }
 
-  (@hero, @expected, @is_in_doubt) = (hero, [contents], false)
+  (@hero, @expected, @is_in_doubt, @has_saved) = (hero, [contents], false, true)
 }
 
 // Saves a hero that has no file yet in the current folder, and returns the file's name. If that
@@ -109,9 +124,15 @@ pub fn save_new(book: Rulebook, hero: Hero) -> Text {
 
 fn in_folder(name: Str) -> Path { "./{name}" }
 
+// Returns none if there's no ordinary file. Reading a pipe that has taken its name could wait
+// forever.
+fn read_back(path: Path) -> List<u8>? {
+  if io.stat(path)?.kind == :file { io.read(path) } else { none }
+}
+
 fn may_hold(path: Path, contents: [u8]) -> Bool {
-  found = io.read(path) catch e { return e.reason is not :missing }
-  found == contents
+  found = read_back(path) catch e { return e.reason is not :missing }
+  found is some(bytes) and bytes == contents
 }
 
 fn encode(book: Rulebook, hero: Hero) -> Text {

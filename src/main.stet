@@ -118,7 +118,7 @@ fn run_wizard(book: Rulebook, path: Path?) -> u8 {
   is_lost = path is none and state.save_problem is not none
   if received is some(signal) and not is_lost { Signals.exit_with_signal(signal) }
 
-  if state.has_unsaved_changes() { state.save() }
+  if state.file is some(given) and given.needs_last_save(state.app.hero) { state.save() }
   if ending is :quit or state.save_problem is not none {
     Console.print(sheet(book, state.app.hero))
   }

@@ -550,6 +550,15 @@ test "a file that's replaced after the last change is left alone, and the save f
   })
 }
 
+test "a hero that's already in its file needs nothing more of the disk" with scenarios {
+  scenarios.run(main, autostart: false, () => {
+    run = with_wren_built("wren.json")
+    main_host().run_function(() => file_details.chmod(".", 0o555))
+    run.type_text("q")
+    expect run.wait_for_exit(2s) == 0 and last_words(run) == sheet_in("wren.json")
+  })
+}
+
 test "a run that only turned the pages doesn't mind what became of its file" with scenarios {
   is_removed = each(false, true)
   scenarios.run(main, autostart: false, () => {
