@@ -634,3 +634,28 @@ test "whatever becomes of the file, and whenever, it ends with my hero or I'm to
     }
   })
 }
+
+// A copy of Lantern Coast, under the same title, with a dearer and better Oilskin Coat.
+fn write_my_rules() {
+  (head, rest) = lantern_coast.utf8_lossy().cut_text(`"name": "Oilskin Coat"`)
+  (coat, tail) = (rest else panic("there's a coat")).cut_text("]}")
+  mine = coat.replace(`"price": 6`, `"price": 20`).replace(`"amount": 1`, `"amount": 3`)
+  write_file("mine.json", "{head}\"name\": \"Oilskin Coat\"{mine}]}{tail else ""}")
+}
+
+const buy_coat = "nWren\r{right.repeat(3)}{down.repeat(4)} "
+
+test "the last line asks for the same --rules, if any were given" with scenarios {
+  scenarios.run(main, autostart: false, () => {
+    write_my_rules()
+    run = started("--rules mine.json")
+    run.type_text("{buy_coat}q")
+    expect run.wait_for_exit(2s) == 0
+
+    printed = sheet_in("wren.json --rules mine.json")
+    expect printed.contains("Guard               13 ")
+    expect printed.contains("Coins                  20       10         30")
+    expect last_words(run)
+      == printed + "Saved as wren.json. Give that file and the same --rules to carry on.\n"
+  })
+}
