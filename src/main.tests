@@ -659,3 +659,20 @@ test "the last line asks for the same --rules, if any were given" with scenarios
       == printed + "Saved as wren.json. Give that file and the same --rules to carry on.\n"
   })
 }
+
+test "doing just what the last line says gives the hero that I left" with scenarios {
+  (options, way) = (each("", "--rules mine.json"), each(WayOut.all))
+  scenarios.run(main, autostart: false, () => {
+    write_my_rules()
+    run = started(options)
+    press(run, buy_coat, "[x] Oilskin Coat")
+    left = screen(run)
+    leave(run, way)
+    expect run.wait_for_exit(2s) == way.exit_code
+
+    line = last_words(run).cut_text("Saved as ").1 else panic("it names a file")
+    file = line.cut_text(". ").0
+    again = started(if line.contains("the same --rules") { "{file} {options}" } else { file })
+    press(again, "{right.repeat(3)}{down.repeat(4)}", left)
+  })
+}
