@@ -9,8 +9,6 @@
 - **What if the folder already has the file that a hero would be saved as?** The ticket doesn't say,
   and rule 7 forbids replacing it. The hero gets the first free name of wren-2.json, wren-3.json and
   so on. The alternative is to fail the save, which would lose every nameless hero but the first.
-- **Should the "Saved as" line mention `--rules`?** It has the ticket's words whatever the rulebook.
-  A hero's file has only the rulebook's title, so the player has to give the same `--rules` again.
 - **What's the exit code if a signal stops a run and its save fails?** With no file given it's 1, as
   the ticket says. A run that's given a file is as before, and ends by the signal. Should that be 1?
 
@@ -93,8 +91,9 @@
   characters are kept, a hyphen at the end is dropped, and `.json` is added. With nothing left, it's
   hero.json. A combining accent or vowel sign stays with its letter, and counts as a character.
 - If anything has that name, it's left alone, and -2, -3 and so on are tried before the `.json`.
-- "Saved as wren.json. Give that file to carry on." then goes to standard error, after any sheet. A
-  run that's given a file never says it, and makes no other file.
+- "Saved as wren.json. Give that file to carry on." then goes to standard error, after any sheet. If
+  `--rules` was given, it says "Give that file and the same --rules to carry on." A run that's given
+  a file never says it, and makes no other file.
 - If a save at the end fails, the sheet is printed, then the reason, and the exit code is 1. But a
   run that was given a file and is stopped by a signal still ends by that signal.
 - If something else has changed a given file, it isn't overwritten. The screen says that the hero

@@ -38,6 +38,9 @@ The game is the data in src/lantern_coast.json. Copy it, edit it, and pass it in
     cp src/lantern_coast.json mine.json
     tmp/main --rules mine.json
 
+A hero's file knows its rulebook only by title, so give an edited copy a `title` of its own. If you
+don't, a hero that's opened without `--rules` is worked out by the built-in rules, with no warning.
+
 - `levels` says what each level grants, and the most ranks that an ability or a skill may then have.
 - `ability_prices` and `skill_prices` give the price of each rank in turn.
 - A number is its `base`, its `per_level` for each level, the abilities that it `adds`, its ranks and

@@ -101,7 +101,7 @@ fn run_on_screen(edit state: State) -> (ui.Ending, unix.SignalKind?) {
   }
 }
 
-fn run_wizard(book: Rulebook, path: Path?) -> u8 {
+fn run_wizard(book: Rulebook, path: Path?, has_own_rules: Bool) -> u8 {
   claim if path is not none { hero_file.save_new never called }
 
   // The player is only told of a new file once it's been made.
@@ -128,7 +128,8 @@ fn run_wizard(book: Rulebook, path: Path?) -> u8 {
   }
 
   if saved_as is some(name) {
-    io.print_error("Saved as {name}. Give that file to carry on.")
+    also: Str = if has_own_rules { " and the same --rules" } else { "" }
+    io.print_error("Saved as {name}. Give that file{also} to carry on.")
   }
 
   match ending {
@@ -146,7 +147,7 @@ fn run(options: Options) -> u8 {
     return 0
   }
 
-  run_wizard(book, options.file?.path())
+  run_wizard(book, options.file?.path(), has_own_rules: options.rules is not none)
 }
 
 fn main() -> u8 {
