@@ -676,3 +676,22 @@ test "doing just what the last line says gives the hero that I left" with scenar
     press(again, "{right.repeat(3)}{down.repeat(4)}", left)
   })
 }
+
+test "a second way out doesn't cut short the last save to a given file" with scenarios {
+  // Once a terminal has been put back, its Ctrl-C is a SIGINT.
+  (first, second) =
+    each((WayOut.ctrl_c, WayOut.sigint), (:q, :sigint), (:q, :sigterm), (:q, :sighup))
+  scenarios.run(main, autostart: false, () => {
+    write_file("wren.json", `{"rulebook":"Lantern Coast","name":"Wren","levels":[["Wrecker"]]}`)
+    run = started("wren.json")
+    set_disk_fault(:slow(500ms))
+    run.type_text("l")
+    scenarios.wait(100ms)
+    leave(run, first)
+    scenarios.wait(200ms)
+    leave(run, second)
+    exit_code = run.wait_for_exit(5s)
+    expect printed_title() == "Wren, level 2 Wrecker" and folder() == ["wren.json"]
+    expect exit_code == first.exit_code
+  })
+}
