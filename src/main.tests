@@ -695,3 +695,41 @@ test "a second way out doesn't cut short the last save to a given file" with sce
     expect exit_code == first.exit_code
   })
 }
+
+type Tenths = Int where 0 <= it <= 30
+
+test "however slow the disk, no further way out costs me the save or the report that it failed" (
+  has_file: Bool,
+  can_save: Bool,
+  sync_time: Tenths,
+  first: WayOut,
+  further: List<(Tenths, WayOut)>,
+) with scenarios {
+  scenarios.run(main, autostart: false, () => {
+    run = started(if has_file { "wren.json" } else { "" })
+    if not can_save {
+      main_host().run_function(() => file_details.chmod(".", 0o555))
+    }
+
+    set_disk_fault(:slow(100ms * sync_time), optional: true)
+    run.type_text(" nWren\r")
+    scenarios.wait(300ms)  // A given file is being saved by now.
+    run.type_text("l")
+    expect becomes_true(20s, () => screen(run).contains("Wren, level 2 Wrecker"))
+
+    leave(run, first)
+    for (pause, way) in further.first_items(5) {
+      scenarios.wait(20ms * pause)
+      leave(run, way)
+    }
+
+    expect run.wait_for_exit(30s) is not none
+    words = last_words(run)
+    if can_save {
+      expect printed_title() == "Wren, level 2 Wrecker" and folder() == ["wren.json"]
+      expect words.contains(saved_as("wren.json")) == not has_file
+    } else {
+      expect words.contains("Wren, level 2 Wrecker") and words.contains("can't save the hero")
+    }
+  })
+}
