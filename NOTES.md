@@ -84,8 +84,8 @@
 - A hero with a file is saved within a quarter of a second of each change, before Ctrl-Z
   suspends the program, and on the way out. Ctrl-C saves too, but prints no sheet and exits with 130.
 - A hero with no file is saved in a new one in the current folder when the run ends, by q, Ctrl-C or
-  a signal to stop, and no question is asked. A second Ctrl-C doesn't cut that save short. A hero
-  with no name, choice, entry or added level isn't saved, and nothing is said.
+  a signal to stop, and no question is asked. A hero with no name, choice, entry or added level
+  isn't saved, and nothing is said.
 - That file's name is the hero's final name in lower case, with one hyphen for each run of characters
   that aren't letters or digits, of any alphabet. A hyphen at the start is dropped, the first 40
   characters are kept, a hyphen at the end is dropped, and `.json` is added. With nothing left, it's
@@ -94,6 +94,9 @@
 - "Saved as wren.json. Give that file to carry on." then goes to standard error, after any sheet. If
   `--rules` was given, it says "Give that file and the same --rules to carry on." A run that's given
   a file never says it, and makes no other file.
+- Once a run has begun to end, with a file or without, no further Ctrl-C or signal to stop costs the
+  save or the report that it failed. The screen stays up until the save is over. Only a disk that
+  hangs for a minute after SIGTERM, SIGHUP or SIGQUIT ends the run without either.
 - If a save at the end fails, the sheet is printed, then the reason, and the exit code is 1. But a
   run that was given a file and is stopped by a signal still ends by that signal.
 - If something else has changed a given file, it isn't overwritten. The screen says that the hero

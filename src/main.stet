@@ -7,6 +7,7 @@ import io
 import screen_io { ScreenIo }
 import sockets
 import system
+import tasks
 import terminal
 import unix
 import extra/term_ui as ui
@@ -16,6 +17,7 @@ import ./hero_file { HeroFile }
 import ./rulebook { Rulebook }
 import ./rulebook_file
 import ./sheet { sheet }
+import ./stopping
 import ./styles
 import ./view
 
@@ -32,12 +34,17 @@ data Options {
 
 Options is cli.Cli { file as "FILE", rules as "--rules RULEBOOK" }
 
-// How long the program has to finish after a signal such as SIGTERM.
-const time_to_stop = 5s
+// How long a run has to save after SIGTERM, SIGHUP or SIGQUIT, in case its disk has hung.
+const time_to_save = 1m
+
+// How long the terminal has to take the last output, after a signal such as SIGTERM.
+const time_to_print = 5s
 const save_interval = 250ms
 
 type Failure { message: Text }
 type State { app: App, file: HeroFile?, save_problem: Text? = none }
+
+fn report(problem: Str) -> u8 { io.report(1, "hero: {system.unquoted_line(problem)}") }
 
 fn read_rulebook(path: Path?) -> Rulebook {
   named = path else return rulebook_file.built_in()
@@ -59,6 +66,10 @@ fn State.save(edit self) {
   file.save(@app.book, @app.hero) catch e { @save_problem = e.reason }
 }
 
+fn State.save_last(edit self) {
+  if @file is some(file) and file.needs_last_save(@app.hero) { @save() }
+}
+
 // Returns the name of the file that was made, if one was.
 fn State.save_in_new_file(edit self) -> Text? {
   // A hero that has changed at all is either saved, or has a reason why not.
@@ -67,14 +78,10 @@ fn State.save_in_new_file(edit self) -> Text? {
   claim if @app.hero == Hero.new() { hero_file.save_new never called }
 
   if @app.hero == Hero.new() { return none }
-
-  // This is the hero's only save, so a second Ctrl-C mustn't cut it short.
-  sockets.ignore_signals([:int, :term, :hup, :quit], () => {
-    hero_file.save_new(@app.book, @app.hero) catch e {
-      @save_problem = e.reason
-      none
-    }
-  })
+  hero_file.save_new(@app.book, @app.hero) catch e {
+    @save_problem = e.reason
+    none
+  }
 }
 
 // A save that fails is tried again, and its reason stays on the screen until one works.
@@ -90,15 +97,46 @@ fn show(edit state: State) {
   if state.save_problem is some(reason) { ui.label(" Not saved: {reason}", style: styles.bad) }
 }
 
-// Takes over the terminal, runs the view until it ends, and then puts the terminal back.
-fn run_on_screen(edit state: State) -> (ui.Ending, unix.SignalKind?) {
-  terminal.full_screen(time_to_stop, screen => with ScreenIo = screen.io() {
+fn run_view(edit state: State, screen: terminal.Screen) -> ui.Ending {
+  with ScreenIo = screen.io() {
     ui.run(edit state, (edit draft, edit provider) => with ui.View = edit provider {
       show(edit draft)
     })
-  }) catch e {
+  }
+}
+
+// Makes the program exit by the signal once main has returned, unless that would hide that a hero
+// with no file was lost.
+fn State.exit_by(self, signal: unix.SignalKind) {
+  if @file is not none or @save_problem is none { Signals.exit_with_signal(signal) }
+}
+
+// Takes over the terminal, runs the view until it ends, saves, and then puts the terminal back.
+// Also returns the name of the file that was made, if one was.
+fn run_on_screen(edit state: State, has_file: Bool) -> (ui.Ending, Text?) {
+  claim if has_file { hero_file.save_new never called }
+  claim if succeeds and result.1 is some(name) { hero_file.save_new returned name }
+
+  heeded = stopping.heeded_signals()
+  var saved_as: Text? = none, received: unix.SignalKind? = none
+  (ending, strongest) = with Signals = stopping.WithoutSigint {} {
+    terminal.full_screen(time_to_save, screen => sockets.receive_signals(heeded, signals => {
+      (view_ending, first) = tasks.race(() => run_view(edit state, screen), () => signals.next())
+      tasks.uncanceled(forever, () => {
+        received = first else signals.next(wait: 0s)  // A signal may cancel the wait for itself.
+        if has_file { state.save_last() } else { saved_as = state.save_in_new_file() }
+        if received is some(signal) { state.exit_by(signal) }
+      })
+
+      view_ending
+    }))
+  } catch e {
     fail Failure { message: "can't use the terminal: {e}" }
   }
+
+  // A terminal that's closed can end the view before its signal has come.
+  if ending is :interrupted and received is none and strongest is some(:hup) { state.exit_by(:hup) }
+  (ending, saved_as)
 }
 
 fn run_wizard(book: Rulebook, path: Path?, has_own_rules: Bool) -> u8 {
@@ -110,32 +148,34 @@ fn run_wizard(book: Rulebook, path: Path?, has_own_rules: Bool) -> u8 {
   var file: HeroFile? = none
   if path is some(named) { file = open_hero(named, book) else HeroFile.new(named) }
   var state = State { app: App.new(book, file?.hero else Hero.new()), file }
-  (ending, received) = run_on_screen(edit state)
-  saved_as = if path is none { state.save_in_new_file() } else { none }
 
-  // If a signal stopped the program, it exits by that signal once main has returned, unless that
-  // would hide that a hero with no file was lost.
-  is_lost = path is none and state.save_problem is not none
-  if received is some(signal) and not is_lost { Signals.exit_with_signal(signal) }
+  // No signal has its usual effect from here on, even between two of these steps.
+  sockets.ignore_signals(stopping.signals, () => {
+    (ending, saved_as) = run_on_screen(edit state, has_file: path is not none)
 
-  if state.file is some(given) and given.needs_last_save(state.app.hero) { state.save() }
-  if ending is :quit or state.save_problem is not none {
-    Console.print(sheet(book, state.app.hero))
-  }
+    // Now a signal may end the program, but only if printing is held up.
+    (exit_code, _) = sockets.until_signal(stopping.signals, time_to_print, () => {
+      if ending is :quit or state.save_problem is not none {
+        Console.print(sheet(book, state.app.hero))
+      }
 
-  if state.save_problem is some(reason) {
-    fail Failure { message: "can't save the hero, whose choices are on the sheet above: {reason}" }
-  }
+      if state.save_problem is some(reason) {
+        return report("can't save the hero, whose choices are on the sheet above: {reason}")
+      }
 
-  if saved_as is some(name) {
-    also: Str = if has_own_rules { " and the same --rules" } else { "" }
-    io.print_error("Saved as {name}. Give that file{also} to carry on.")
-  }
+      if saved_as is some(name) {
+        also: Str = if has_own_rules { " and the same --rules" } else { "" }
+        io.print_error("Saved as {name}. Give that file{also} to carry on.")
+      }
 
-  match ending {
-    :quit => 0
-    :interrupted => 130  // as a shell reports Ctrl-C
-  }
+      match ending {
+        :quit => 0
+        :interrupted => 130  // as a shell reports Ctrl-C
+      }
+    })
+
+    exit_code
+  })
 }
 
 fn run(options: Options) -> u8 {
@@ -152,7 +192,5 @@ fn run(options: Options) -> u8 {
 
 fn main() -> u8 {
   options = cli.read<Options>("hero") catch e { return cli.report(e) }
-  run(options) catch failure {
-    io.report(1, "hero: {system.unquoted_line(failure.message)}")
-  }
+  run(options) catch failure { report(failure.message) }
 }
