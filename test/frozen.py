@@ -1,16 +1,58 @@
 #!/usr/bin/env python3
-# Stops runs whose terminal no longer takes output, which a simulated terminal can't do.
-import time
-from signal import SIGHUP, SIGTERM
-from on_terminal import Run
+# Stops runs whose terminal no longer takes output, which a simulated terminal can't do. Each takes
+# some seconds to give up on its terminal, so they go side by side.
+import contextlib, itertools, os, subprocess, termios, time
+from signal import SIGHUP, SIGINT, SIGQUIT, SIGTERM
+from on_terminal import Run, kit
 
-for signal in [SIGTERM, SIGHUP]:
-    with Run(has_file=False) as run:
+
+def stop_reading(run):
+    for key in [b"\x1b[D", b"\x1b[C"] * 20:
+        run.type(key)
+        time.sleep(0.005)
+
+
+def stop_output(run):
+    termios.tcflow(run.inner, termios.TCOOFF)
+
+
+# How the terminal freezes, the key that's pressed next, the signal, and what became of any file.
+signals = [SIGHUP, SIGINT, SIGQUIT, SIGTERM]
+keys = [b"", b"\x1b[D", b"q", b"\x03", b"\x1a"]
+files = ["none", "removed", "replaced"]
+cases = [*itertools.product([stop_reading], [b""], signals, files),
+         *itertools.product([stop_output], keys, signals, files)]
+
+with contextlib.ExitStack() as stack:
+    runs = []
+    for freeze, key, signal, file in cases:
+        # Some runs have a standard error that still works.
+        stderr = subprocess.PIPE if (freeze, signal) == (stop_output, SIGHUP) else None
+        run = stack.enter_context(Run(has_file=file != "none", stderr=stderr))
         run.type(b"ll")
         run.wait_for(b"L3")
-        for key in [b"\x1b[D", b"\x1b[C"] * 20:
-            run.type(key)
-            time.sleep(0.02)
+        runs.append(run)
+
+    for run, (freeze, key, signal, file) in zip(runs, cases):
+        while file != "none" and run.title() != "Wren, level 3 Wrecker":
+            assert run.child.poll() is None
+        freeze(run)
+        if file == "removed":
+            os.remove(run.file)
+        if file == "replaced":
+            run.write_file(kit)
+        run.type(key)
+
+    time.sleep(1)
+    for run, (freeze, key, signal, file) in zip(runs, cases):
         run.leave(signal)
-        assert run.child.wait(20) == -signal
-        assert run.title() == "Wren, level 3 Wrecker", (signal, run.title())
+
+    for run, case in zip(runs, cases):
+        freeze, key, signal, file = case
+        assert run.child.wait(20) == -signal, case
+        title = "Kit, level 1" if file == "replaced" else "Wren, level 3 Wrecker"
+        assert run.title() == title, (case, run.title())
+        if run.child.stderr:
+            said = run.child.stderr.read()
+            assert (b"Saved as wren.json." in said) == (file == "none"), (case, said)
+            assert (b"something else has changed" in said) == (file == "replaced"), (case, said)
