@@ -97,6 +97,8 @@
 - Once a run has begun to end, with a file or without, no further Ctrl-C or signal to stop costs the
   save or the report that it failed. The screen stays up until the save is over. Only a disk that
   hangs for a minute after SIGTERM, SIGHUP or SIGQUIT ends the run without either.
+- A signal to stop saves the hero even if the terminal has stopped taking output. The terminal then
+  has 5 seconds to take it again, or the run ends without printing on it.
 - If a save at the end fails, the sheet is printed, then the reason, and the exit code is 1. But a
   run that was given a file and is stopped by a signal still ends by that signal.
 - If something else has changed a given file, it isn't overwritten. The screen says that the hero

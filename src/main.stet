@@ -6,7 +6,7 @@ import cli
 import io
 import screen_io { ScreenIo }
 import sockets
-import system
+import system { Stdout }
 import tasks
 import terminal
 import unix
@@ -17,7 +17,7 @@ import ./hero_file { HeroFile }
 import ./rulebook { Rulebook }
 import ./rulebook_file
 import ./sheet { sheet }
-import ./stopping
+import ./stopping { Held }
 import ./styles
 import ./view
 
@@ -42,7 +42,16 @@ const time_to_print = 5s
 const save_interval = 250ms
 
 type Failure { message: Text }
-type State { app: App, file: HeroFile?, save_problem: Text? = none }
+type State { app: App, file: HeroFile?, has_own_rules: Bool, save_problem: Text? = none }
+
+// How the screen was left.
+data Outcome {
+  ending: ui.Ending,
+  signal: unix.SignalKind?,  // A signal to stop, even if it came when the run was already ending.
+  was_stopped: Bool,         // That signal is what ended the run.
+  held: List<u8>,            // What has yet to be printed, after a signal, to put the screen back.
+  saved_as: Text?,           // The name of the file that was made, if one was.
+}
 
 fn report(problem: Str) -> u8 { io.report(1, "hero: {system.unquoted_line(problem)}") }
 
@@ -98,83 +107,105 @@ fn show(edit state: State) {
 }
 
 fn run_view(edit state: State, screen: terminal.Screen) -> ui.Ending {
-  with ScreenIo = screen.io() {
+  with ScreenIo = screen.io(), ScreenIo = stopping.CancelableScreen {} {
     ui.run(edit state, (edit draft, edit provider) => with ui.View = edit provider {
       show(edit draft)
     })
   }
 }
 
-// Makes the program exit by the signal once main has returned, unless that would hide that a hero
-// with no file was lost.
-fn State.exit_by(self, signal: unix.SignalKind) {
-  if @file is not none or @save_problem is none { Signals.exit_with_signal(signal) }
-}
-
-// Takes over the terminal, runs the view until it ends, saves, and then puts the terminal back.
-// Also returns the name of the file that was made, if one was.
-fn run_on_screen(edit state: State, has_file: Bool) -> (ui.Ending, Text?) {
+// Takes over the terminal, runs the view until it ends, saves, and then gives the terminal back.
+fn run_on_screen(edit state: State, has_file: Bool) -> Outcome {
   claim if has_file { hero_file.save_new never called }
-  claim if succeeds and result.1 is some(name) { hero_file.save_new returned name }
+  claim if succeeds and result.saved_as is some(name) { hero_file.save_new returned name }
 
   heeded = stopping.heeded_signals()
-  var saved_as: Text? = none, received: unix.SignalKind? = none
-  (ending, strongest) = with Signals = stopping.WithoutSigint {} {
-    terminal.full_screen(time_to_save, screen => sockets.receive_signals(heeded, signals => {
-      (view_ending, first) = tasks.race(() => run_view(edit state, screen), () => signals.next())
-      tasks.uncanceled(forever, () => {
-        received = first else signals.next(wait: 0s)  // A signal may cancel the wait for itself.
-        if has_file { state.save_last() } else { saved_as = state.save_in_new_file() }
-        if received is some(signal) { state.exit_by(signal) }
-      })
+  var saved_as: Text? = none, stopped_by: unix.SignalKind? = none, signal: unix.SignalKind? = none
+  with Held = stopping.HeldOutput {},
+      Stdout = stopping.HoldingStdout {},
+      Signals = stopping.WithoutSigint {} {
+    (ending, strongest) = terminal.full_screen(
+      time_to_save,
+      screen => sockets.receive_signals(heeded, signals => {
+        (view_ending, first) = tasks.race(() => run_view(edit state, screen), () => signals.next())
+        tasks.uncanceled(forever, () => {
+          // A signal may cancel the wait for itself.
+          stopped_by = first else signals.next(wait: 0s)
+          if has_file { state.save_last() } else { saved_as = state.save_in_new_file() }
 
-      view_ending
-    }))
-  } catch e {
-    fail Failure { message: "can't use the terminal: {e}" }
+          // A frozen terminal is waited for until a signal comes.
+          signal = stopped_by else tasks.race(stopping.wait_for_terminal, () => signals.next()).1
+          if signal is not none { Held.start() }
+        })
+
+        view_ending
+      }),
+    ) catch e {
+      fail Failure { message: "can't use the terminal: {e}" }
+    }
+
+    // A terminal that's closed can end the view before its signal has come.
+    was_stopped = stopped_by is not none or (ending is :interrupted and strongest is some(:hup))
+    Outcome { ending, was_stopped, signal: signal else strongest, held: Held.bytes(), saved_as }
+  }
+}
+
+// Unlike `io.print_error`, the log gives up on a frozen terminal once a signal has come.
+fn say_saved_as(name: Text, has_own_rules: Bool) {
+  also: Str = if has_own_rules { " and the same --rules" } else { "" }
+  Log.line(system.unquoted_line("Saved as {name}. Give that file{also} to carry on."))
+}
+
+// Prints what's due once the screen has been left, and returns the exit code.
+fn State.sign_off(self, outcome: Outcome) -> u8 {
+  claim before say_saved_as(name, _) { outcome.saved_as == name }
+
+  is_sheet_due = outcome.ending is :quit or @save_problem is not none
+  text: Text = if is_sheet_due { "{sheet(@app.book, @app.hero)}\n" } else { "" }
+  var is_frozen = false
+  if outcome.signal is some(signal) {
+    is_frozen = not stopping.print_within(time_to_print, concat([outcome.held, text]))
+
+    // If a signal stopped the program, it exits by that signal once main has returned, unless that
+    // would hide that a hero with no file was lost.
+    is_lost = @file is none and @save_problem is not none
+    if (outcome.was_stopped or is_frozen) and not is_lost { Signals.exit_with_signal(signal) }
+  } else {
+    Stdout.write(text)
   }
 
-  // A terminal that's closed can end the view before its signal has come.
-  if ending is :interrupted and received is none and strongest is some(:hup) { state.exit_by(:hup) }
-  (ending, saved_as)
+  can_say = not (is_frozen and Terminal.is_terminal(:error))
+  if @save_problem is some(reason) {
+    if can_say {
+      _ = report("can't save the hero, whose choices are on the sheet above: {reason}")
+    }
+
+    return 1
+  }
+
+  if can_say and outcome.saved_as is some(name) { say_saved_as(name, @has_own_rules) }
+  match outcome.ending {
+    :quit => 0
+    :interrupted => 130  // as a shell reports Ctrl-C
+  }
 }
 
 fn run_wizard(book: Rulebook, path: Path?, has_own_rules: Bool) -> u8 {
   claim if path is not none { hero_file.save_new never called }
 
   // The player is only told of a new file once it's been made.
-  claim before io.print_error(_) { hero_file.save_new returned _ }
+  claim before say_saved_as(name, _) { hero_file.save_new returned name }
 
   var file: HeroFile? = none
   if path is some(named) { file = open_hero(named, book) else HeroFile.new(named) }
-  var state = State { app: App.new(book, file?.hero else Hero.new()), file }
+  var state = State { app: App.new(book, file?.hero else Hero.new()), file, has_own_rules }
 
   // No signal has its usual effect from here on, even between two of these steps.
   sockets.ignore_signals(stopping.signals, () => {
-    (ending, saved_as) = run_on_screen(edit state, has_file: path is not none)
+    outcome = run_on_screen(edit state, has_file: path is not none)
 
     // Now a signal may end the program, but only if printing is held up.
-    (exit_code, _) = sockets.until_signal(stopping.signals, time_to_print, () => {
-      if ending is :quit or state.save_problem is not none {
-        Console.print(sheet(book, state.app.hero))
-      }
-
-      if state.save_problem is some(reason) {
-        return report("can't save the hero, whose choices are on the sheet above: {reason}")
-      }
-
-      if saved_as is some(name) {
-        also: Str = if has_own_rules { " and the same --rules" } else { "" }
-        io.print_error("Saved as {name}. Give that file{also} to carry on.")
-      }
-
-      match ending {
-        :quit => 0
-        :interrupted => 130  // as a shell reports Ctrl-C
-      }
-    })
-
-    exit_code
+    sockets.until_signal(stopping.signals, time_to_print, () => state.sign_off(outcome)).0
   })
 }
 

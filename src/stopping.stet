@@ -1,5 +1,8 @@
 // What lets a run on the full screen finish saving, however it's asked to stop.
+import screen_io { ScreenIo }
 import sockets
+import system { Stdout }
+import tasks
 import unix { SignalKind }
 
 pub const signals: List<SignalKind> = [:int, :term, :hup, :quit]
@@ -20,5 +23,65 @@ pub WithoutSigint is Signals {
 
   fn catch(self, these: [SignalKind], mutes: Bool, ms: Int) -> Signals.catch {
     Signals.catch(these.filter(signal => signal != :int), mutes, ms)
+  }
+}
+
+// A screen that can always be canceled, even if the terminal has stopped taking output.
+pub data CancelableScreen {}
+
+pub CancelableScreen is ScreenIo {
+  forward size, palette, is_full_screen, hold, release, read, wait_for_resize
+
+  // The usual one waits for the rest of a frame once it has begun.
+  fn draw(self, text: Str) -> ScreenIo.draw {
+    if Stdout.write_unbuffered(text, 0) is :canceled | :timed_out { :canceled } else { :done }
+  }
+
+  // This would block. It only turns off the mouse and the like, as leaving the screen does anyway.
+  fn write(self, _text: Str) {}
+
+  fn suspend(self) -> ScreenIo.suspend {
+    if wait_for_terminal() { ScreenIo.suspend() } else { :canceled }
+  }
+}
+
+// Waits until the terminal takes output, and returns false if it's canceled first.
+pub fn wait_for_terminal() -> Bool {
+  write_all("\x1b[0m")  // This only resets the style.
+}
+
+// Prints as much of the text as the terminal takes in time, and says whether that was all of it. No
+// signal cancels it.
+pub fn print_within(limit: Duration, text: [u8]) -> Bool {
+  tasks.uncanceled(limit, () => write_all(text))
+}
+
+// A write that fails counts as done, since there's nothing more to wait for.
+fn write_all(text: [u8]) -> Bool {
+  Stdout.write_unbuffered(text, 0) is not :torn(_) | :canceled | :timed_out
+}
+
+// `terminal.full_screen` ends with a write that blocks. After `Held.start()`, a `HoldingStdout`
+// keeps that back, so that it can be printed with a time limit.
+pub shared port Held = HeldOutput { start, add, bytes }
+
+pub data HeldOutput { is_started: Bool = false, written: List<u8> = [] }
+
+pub fn HeldOutput.start(edit self) { @is_started = true }
+
+pub fn HeldOutput.add(edit self, data: [u8]) -> Bool {
+  if @is_started { @written.extend(data) }
+  @is_started
+}
+
+pub fn HeldOutput.bytes(self) -> List<u8> { @written }
+
+pub data HoldingStdout {}
+
+pub HoldingStdout is Stdout {
+  forward flush, write_unbuffered
+
+  fn write(self, data: [u8]) {
+    if not Held.add(data) { Stdout.write(data) }
   }
 }

@@ -6,10 +6,14 @@ from signal import SIGHUP, SIGINT, SIGQUIT, SIGTERM
 from on_terminal import Run, kit
 
 
-def stop_reading(run):
-    for key in [b"\x1b[D", b"\x1b[C"] * 20:
-        run.type(key)
-        time.sleep(0.005)
+# The terminal's buffer fills at some point in a run's last output, or before it.
+def stop_reading(turns):
+    def freeze(run):
+        for turn in range(turns):
+            run.type(b"\x1b[C" if turn % 2 else b"\x1b[D")
+            time.sleep(0.005)
+
+    return freeze
 
 
 def stop_output(run):
@@ -20,7 +24,8 @@ def stop_output(run):
 signals = [SIGHUP, SIGINT, SIGQUIT, SIGTERM]
 keys = [b"", b"\x1b[D", b"q", b"\x03", b"\x1a"]
 files = ["none", "removed", "replaced"]
-cases = [*itertools.product([stop_reading], [b""], signals, files),
+cases = [*itertools.product([stop_reading(40)], [b""], signals, files),
+         *itertools.product(map(stop_reading, range(4, 16)), [b""], [SIGTERM], files),
          *itertools.product([stop_output], keys, signals, files)]
 
 with contextlib.ExitStack() as stack:
