@@ -778,3 +778,24 @@ test "the hints suit what has the focus" {
   expect player.press("\t").contains("Enter show its parts")
   expect player.press(right.repeat(4)).contains("↑↓ scroll")
 }
+
+// Lantern Coast with 5,000 coins at level 1, and this item first in its gear.
+fn with_item(name: Str) -> Player {
+  item = "\{\"name\": \"{name}\", \"about\": \"Heavy.\", \"price\": 150},"
+  source =
+    lantern_coast.replace(`"coin": 30`, `"coin": 5000`).replace(`"gear": [`, "\"gear\": [{item}")
+  app = App.new(rulebook_file.parse(source), Hero.new())
+  Player { app, session: ui.Session.new((80, 24)) }
+}
+
+test "a long name is cut, and its price and what its sale earns aren't" {
+  name = each(
+    "Masterwork Crossbow of the Drowned Admirals",
+    "Enchanted Masterwork Crossbow of the Drowned Admiral",
+  )
+  var player = with_item(name)
+  gear = player.press(right.repeat(3)).lines()
+  expect gear[3].starts_with("│ [ ] {name[..36]}… 150 coins┃")
+  expect gear[4].starts_with("│ [ ] Gutting Knife    3 coins ")
+  expect player.press(" l").lines()[4].contains("[ ] {name[..36]}… +75 coins┃")
+}
