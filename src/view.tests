@@ -799,3 +799,63 @@ test "a long name is cut, and its price and what its sale earns aren't" {
   expect gear[4].starts_with("│ [ ] Gutting Knife    3 coins ")
   expect player.press(" l").lines()[4].contains("[ ] {name[..36]}… +75 coins┃")
 }
+
+// A rulebook whose ability, skill, talent and item all have this price, and names that start alike.
+fn priced_book(name: Str, price: Int, purse: Int, bonus_count: Size) -> Rulebook {
+  level = """
+    \{"max_rank": 2,
+     "grants": \{"ability": {purse}, "skill": {purse}, "talent": {purse}, "coin": {purse}}}
+    """
+  bonuses = List.filled(bonus_count, `{"to": "Guard", "kind": "armor", "amount": 1}`).join(", ")
+  feature = "\"about\": \"A thing.\", \"price\": {price}, \"bonuses\": [{bonuses}]"
+  source = """
+    \{"title": "Priced", "bonus_kinds": ["armor"], "levels": [{level}, {level}],
+     "ability_prices": [{price}, {price}], "skill_prices": [{price}, {price}],
+     "abilities": [\{"name": "{name}A", "about": "A thing."}],
+     "derived": [\{"name": "Guard", "about": "A thing."}],
+     "skills": [\{"name": "{name}S", "about": "A thing."}], "backgrounds": [],
+     "talents": [\{"name": "{name}T", {feature}}], "gear": [\{"name": "{name}G", {feature}}]}
+    """
+  rulebook_file.parse(source) catch e { panic("it's invalid: {e.reason}") }
+}
+
+// Selects the row, and expects all of its price, after its name or as much of it as there's room
+// for.
+fn Player.expect_price(edit self, pick: Pick) {
+  (name, price): (Text, Text) = match (pick.action, offer(@app.book, @app.verdicts, pick)) {
+    (:sale(Sale { item }), _) => (item.name, "+{Currency.coin.quantity(item.prices[0] / 2)}")
+    _ if pick.has_tick() and @app.hero.picks.has(pick) => return
+    (_, :paid(amount)) => (pick.name(), pick.currency().quantity(amount))
+    (_, :marked(:cannot_afford(_, amount, most))) => (pick.name(), "costs {amount}, have {most}")
+    else => return
+  }
+
+  while @app.page != page_of(pick) { @app.turn_page(1) }
+  @app.row = @app.rows().find(pick) else panic("its page offers it")
+  rows = @press("").lines()[3..].map(line => line.cut_text("││").0.replace("┃", ""))
+  expect rows.any(row => {
+    (start, some(rest)) = row.cut_text(" {price}") else return false
+    shown = start.words().first_where(word => word.starts_with("N")) else return false
+    if shown.strip_suffix("…") is some(kept) {
+      // Only the padding, the scroll bar's column and half a wide letter may be left over.
+      name.starts_with(kept) and kept != name and rest.replace(", adds nothing", "").size <= 3
+    } else {
+      shown == name and not rest.contains("…")
+    }
+  })
+}
+
+const letters: List<Text> = ["W", "灯", "e\u{301}", "🗡"]
+
+test "at 80 by 24 or larger, every price is whole, whatever the name and the amount" (seed: u64) {
+  var rng = random.new(seed), name = "N"
+  for _ in 0..rng.below(60) { name.add(letters[rng.below(letters.size)]) }
+  price = 10.pow(rng.below(7)) - rng.below(2)
+  purse = if rng.below(3) == 0 { price * 9 / 10 } else { 1_000_000 }
+  book = priced_book(name, price, purse, bonus_count: rng.below(2) * rng.below(100))
+  first_level: Text = if purse >= price and rng.below(2) == 0 { "{name}A, {name}G" } else { "" }
+  hero = hero_with(book, [first_level, ""])
+  size = (80 + rng.below(2) * rng.below(30), 24 + rng.below(2) * rng.below(10))
+  var player = Player { app: App.new(book, hero), session: ui.Session.new(size) }
+  for pick in all_rows(book, hero) { player.expect_price(pick) }
+}
