@@ -28,6 +28,7 @@
 11. However I quit or stop a run in which I changed my hero, its file then holds that hero, or I'm
     told that it doesn't and get the sheet, if my terminal can still print.
 12. Quitting never overwrites what something else has put in my file.
+13. At 80 by 24 or larger, I can read the whole price of anything that I can take.
 
 ## Other rules that a player would notice
 - A level is judged and shown in this order: treasure, sales, background, abilities, skills, talents,
@@ -79,6 +80,8 @@
 - The numbers beside a page are those at the end of that page's level. A need looks only at what
   comes before its choice, so it can be unmet although the number beside it is high enough.
 - A sheet is printed even if choices are marked or there's no background, under "Not ready to play".
+- If a row is too narrow for a name and its price, what its sale earns or its mark, the name is cut,
+  and ends in `…`. Details that are too long are cut so that the selected row stays in view.
 - A choice's description has one line on its page, and is cut off if it's longer.
 - Undo goes back as far as the start of the run.
 - A hero with a file is saved within a quarter of a second of each change, before Ctrl-Z

@@ -18,7 +18,7 @@ pub fn show(edit app: App, verdicts: [Verdict]) {
   rows = app.rows()
   starts = section_starts(rows)
   has_headings = app.page is :later_level(_) or starts.size > 1
-  ui.panel(title(app, verdicts), width: :fill, padding: (1, 0), () => {
+  ui.panel(title(app, verdicts), width: :fill, padding: (1, 0), () => ui.with_size((_, height) => {
     app.row = ui.list("choices", rows.size, app.row, index => {
       pick = rows[index]
       if has_headings and starts.has(index) { ui.label(pick.section_title(), style: styles.accent) }
@@ -28,12 +28,16 @@ pub fn show(edit app: App, verdicts: [Verdict]) {
     })
 
     ui.separator()
-    if app.selected() is some(pick) { details(app.book, verdicts, pick) }
+
+    // Long details leave room for the separator, the selected row and its heading.
+    ui.column(height: :at_most(max(height - 3, 0)), () => {
+      if app.selected() is some(pick) { details(app.book, verdicts, pick) }
+    })
 
     if ui.is_pressed(:enter) or ui.is_pressed(:char(' ')) { app.toggle_selected() }
     if ui.is_pressed(:char('+')) or ui.is_pressed(:char('=')) { app.take_selected() }
     if ui.is_pressed(:char('-')) or ui.is_pressed(:backspace) { app.drop_selected() }
-  })
+  }))
 }
 
 fn title(app: App, verdicts: [Verdict]) -> Text {
@@ -55,38 +59,38 @@ fn mark_on(verdicts: [Verdict], pick: Pick) -> Problem? {
   none
 }
 
-// A row's box and name.
-fn label_of(book: Rulebook, verdicts: [Verdict], pick: Pick) -> Text {
+// A row's box and name, and any pips that follow them.
+fn label_of(book: Rulebook, verdicts: [Verdict], pick: Pick) -> (Text, Text) {
   taken = verdicts.count(verdict => verdict.pick == pick)
   tick: Str = if taken > 0 { "[x]" } else { "[ ]" }
   match pick.action {
     :choice(choice) if choice.section.has_ranks => {
       box: Text = if taken > 0 { "+{taken}" } else { "" }
       rank = standing_before(book, verdicts, pick).rank(choice.name)
-      "{box.pad_start(3)} {choice.name} {pips(rank)}"
+      ("{box.pad_start(3)} {choice.name}", " {pips(rank)}")
     }
-    :choice(choice) => "{tick} {choice.name}"
-    :sale(Sale { item }) => "{tick} {item.name}"
-    :treasure(entry) | :expense(entry) => "    {entry.note}"
+    :choice(choice) => ("{tick} {choice.name}", "")
+    :sale(Sale { item }) => ("{tick} {item.name}", "")
+    :treasure(entry) | :expense(entry) => ("    {entry.note}", "")
   }
 }
 
 fn row(book: Rulebook, verdicts: [Verdict], pick: Pick, columns: Int) -> List<Run> {
-  label = label_of(book, verdicts, pick)
+  (label, rank) = label_of(book, verdicts, pick)
   is_redundant = adds_nothing(book, verdicts, pick)
-  beside_label = columns - 1 - unicode.display_width(label)
-  (words, style) = status_of(book, verdicts, pick, beside_label, is_redundant)
+  beside_label = columns - 1 - unicode.display_width(label + rank)
+  Status { words, style, is_vital } = status_of(book, verdicts, pick, beside_label, is_redundant)
   status = if is_redundant { "{words}, adds nothing" } else { words }
 
   // The padding gives way to a long status, and a long name to one that mustn't be missed.
   room = columns - 1 - unicode.display_width(status)
-  var start = unicode.pad_end(label, room.clamp(0, start_width))
-  if mark_on(verdicts, pick) is not none or pick.is_entry() or is_redundant {
-    start = unicode.truncate(start, max(room, start_width))
+  var start = label + rank
+  if is_vital or is_redundant {
+    start = unicode.truncate(label, max(room, start_width) - unicode.display_width(rank)) + rank
   }
 
   [
-    Run { text: "{start} ", style },
+    Run { text: "{unicode.pad_end(start, room.clamp(0, start_width))} ", style },
     Run { text: status, style: if style == styles.bad { style } else { styles.muted } },
   ]
 }
@@ -100,31 +104,44 @@ fn adds_nothing(book: Rulebook, verdicts: [Verdict], pick: Pick) -> Bool {
     or (pick.action is :choice(_) and offer(book, verdicts, pick) is :paid(_))
 }
 
-// A few words on the pick's price or on what stands in its way, and the style of its row.
+// A few words on a pick's price or on what stands in its way, and the style of its row. The words
+// are vital if they're a mark or have an amount to pay or earn.
+data Status { words: Text, style: Style, is_vital: Bool = false }
+
 fn status_of(
   book: Rulebook,
   verdicts: [Verdict],
   pick: Pick,
   room: Int,
   is_redundant: Bool,
-) -> (Text, Style) {
+) -> Status {
   if mark_on(verdicts, pick) is some(problem) {
-    return ("! {brief(problem, pick)}{wording.had(problem)}", styles.bad)
+    return Status {
+      words: "! {brief(problem, pick)}{wording.had(problem)}",
+      style: styles.bad,
+      is_vital: true,
+    }
   }
 
   is_taken = verdicts.any(verdict => verdict.pick == pick)
   style = if is_taken { styles.good } else { styles.plain }
   match pick.action {
-    :choice(_) if is_taken and is_redundant => ("yours", style)
-    :choice(choice) if pick.is_background() or (is_taken and not pick.has_ranks()) =>
-      (gifts(choice, room), style)
-    :choice(_) => match offer(book, verdicts, pick) {
-      :paid(price) => (pick.currency().quantity(price), style)
-      :marked(problem) => (brief(problem, pick), if is_taken { style } else { styles.muted })
+    :choice(_) if is_taken and is_redundant => Status { words: "yours", style }
+    :choice(choice) if pick.is_background() or (is_taken and not pick.has_ranks()) => Status {
+      words: gifts(choice, room),
+      style,
     }
-    :sale(sale) => (wording.coins(sale.coins()), style)
-    :treasure(entry) => (wording.coins(entry.coins), style)
-    :expense(entry) => (wording.coins(0 - entry.coins), style)
+    :choice(_) => match offer(book, verdicts, pick) {
+      :paid(price) => Status { words: pick.currency().quantity(price), style, is_vital: true }
+      :marked(problem) => Status {
+        words: brief(problem, pick),
+        style: if is_taken { style } else { styles.muted },
+        is_vital: problem is :cannot_afford(_, _, _),
+      }
+    }
+    :sale(sale) => Status { words: wording.coins(sale.coins()), style, is_vital: true }
+    :treasure(entry) => Status { words: wording.coins(entry.coins), style, is_vital: true }
+    :expense(entry) => Status { words: wording.coins(0 - entry.coins), style, is_vital: true }
   }
 }
 
