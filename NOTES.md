@@ -1,16 +1,7 @@
 # Notes
 
 ## Open questions about the spec
-- **May the program lose its limit on files, so that one kind of link works again?** To save a hero
-  under any name, package.stet allows `./*.json`. The runtime then refuses a given hero or rulebook
-  that's reached by a symbolic link named `*.json` in the current folder, if the link leads
-  elsewhere. That used to open. The player is told where the link leads, and can give that path.
-  Only `may edit anything` allows both, and that's no limit at all, so it's left to the owner.
-- **What if the folder already has the file that a hero would be saved as?** The ticket doesn't say,
-  and rule 7 forbids replacing it. The hero gets the first free name of wren-2.json, wren-3.json and
-  so on. The alternative is to fail the save, which would lose every nameless hero but the first.
-- **What's the exit code if a signal stops a run and its save fails?** With no file given it's 1, as
-  the ticket says. A run that's given a file is as before, and ends by the signal. Should that be 1?
+None.
 
 ## Rules that must always hold
 1. A choice counts only if it was legal at the level where I took it. Nothing that I gain later
@@ -100,10 +91,15 @@
 - Once a run has begun to end, with a file or without, no further Ctrl-C or signal to stop costs the
   save or the report that it failed. The screen stays up until the save is over. Only a disk that
   hangs for a minute after SIGTERM, SIGHUP or SIGQUIT ends the run without either.
+- A signal that comes after q doesn't change the exit code, unless the terminal is frozen. Keys that
+  the program hasn't yet acted on when a signal stops it are dropped.
 - A signal to stop saves the hero even if the terminal has stopped taking output. The terminal then
   has 5 seconds to take it again, or the run ends without printing on it.
 - If a save at the end fails, the sheet is printed, then the reason, and the exit code is 1. But a
   run that was given a file and is stopped by a signal still ends by that signal.
+- A hero that can't be saved in its place isn't saved anywhere else.
+- The program keeps its limit on which files it may change. So a hero or a rulebook that's given by a
+  link named `*.json` in the current folder is refused if the link leads elsewhere.
 - If something else has changed a given file, it isn't overwritten. The screen says that the hero
   isn't saved, and it counts as a save that fails. Saving goes on if the file is removed, or comes to
   hold just what would be saved.

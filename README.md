@@ -17,7 +17,13 @@ in a file named after them, such as wren.json, or hero.json if they have no name
 to stop saves in the same way, but prints no sheet. A file that's already there is never replaced, so
 a second Wren is wren-2.json. The last line says which file to give to carry on, along with the same
 `--rules` if you used that. A hero that's still as it began isn't saved. If a save fails, you get the
-sheet and the reason.
+sheet and the reason, and the hero isn't saved anywhere else.
+
+If you gave a file and it's removed after a save, it's written again when the run ends. If something
+else has replaced it, it's left alone, and that's a save that fails.
+
+The program limits which files it may change. So it refuses a link named `*.json` in the current
+folder that leads elsewhere, whether to a hero or a rulebook. Give the real path instead.
 
 It's laid out for a terminal of 80 by 24 or larger.
 

@@ -546,7 +546,7 @@ test "a file that's replaced after the last change is left alone, and the save f
     write_file("wren.json", kit)
     run.type_text(key)
     expect run.wait_for_exit(2s) == 1 and read_file("wren.json") == kit
-    expect last_words(run) == printed + changed_file
+    expect last_words(run) == printed + changed_file and folder() == ["wren.json"]
   })
 }
 

@@ -48,3 +48,8 @@ for way_out, code, file in [
     assert "../Élodie, level 2 Wrecker" in sheet.decode()
 
 assert len(os.listdir()) == 4 and not os.path.exists("../outside.json")
+
+# Nor is one that's given, and its real path works.
+os.rename("élodie.json", "../outside.json")
+for file, code in [("élodie-2.json", 1), ("../outside.json", 0)]:
+    assert subprocess.run([program, file, "--print"], capture_output=True).returncode == code
