@@ -84,16 +84,14 @@ what you type are only tested.
   Naming the hero or adding a level loses nothing, and removing a level loses only what was on it.
   The marks are always up to date.
 - **A changed hero counts as unsaved until a save succeeds,** and only that save can replace a file.
-  "Changed" means since this run last read or saved the file, so it doesn't cover a file that
-  something else removes or replaces afterwards. When the save runs, what it writes, and that it
+  Once a run has saved, it only does without a last save if it has read the file back, and found what
+  it expects there. That every way of quitting makes that check, what a save writes, and that it
   doesn't overwrite anyone else's change, are only tested.
 - **Saving a hero that has no file replaces nothing.** If that save runs, it makes a new file or has
-  a reason why not, and "Saved as" is only said once a file has been made. No new file is made for a
+  a reason why not, and "Saved as" is only said of a file that has been made. No new file is made for a
   hero that's still as it began, or beside a file that you gave. It isn't proved that every way of
   quitting gets as far as that save. The file's name, that it opens as the same hero, and that
   you're told of a failure, are only tested.
-
-REVIEWS.md has two known ways to lose a hero, which these proofs don't rule out.
 
 ## What's only tested
 - Numbers, points, verdicts and what each page offers are compared with a plain model, on random
@@ -105,6 +103,11 @@ REVIEWS.md has two known ways to lose a hero, which these proofs don't rule out.
 - Each kind of change is saved by itself. Saving is also tried with kills, power cuts, a failing disk
   and two runs on one file. Keeping a hero that has no file is tried with the same faults, a second
   Ctrl-C, a terminal that's closed, and three runs that want one name.
+- Every way out is tried after the file is removed or replaced, on a slow disk with further signals,
+  and on a real terminal that's frozen. One case isn't covered: Ctrl-Z on a terminal that freezes
+  just as the screen is being put back blocks the program, so no signal can make it save until that
+  terminal resumes or is closed.
+- Prices are read back from screens of 80 by 24 and larger, with random names and amounts.
 - The rest of the screen, its keys, undo and reading files have ordinary tests.
 
 Indexes and arithmetic that aren't proved are checked at run time.
@@ -117,5 +120,6 @@ Indexes and arithmetic that aren't proved are checked at run time.
 | number, standing, review | Stacking, a hero's numbers and points, and legality |
 | guarantees | The proofs about a whole review, and about two of them |
 | page, app | The wizard's state and actions |
+| main, stopping | The command line, and saving and ending in spite of signals or a frozen terminal |
 | view, choices_view, numbers_view, dialogs, styles | The screen |
 | sheet, wording | The printable sheet, and the words that it shares with the screen |
