@@ -70,12 +70,19 @@ fn open_hero(path: Path, book: Rulebook) -> HeroFile? {
 fn State.has_unsaved_changes(self) -> Bool { @file is some(file) and file.is_behind(@app.hero) }
 
 fn State.save(edit self) {
+  claim if old @file is not none { HeroFile.save called }
+
   edit file = @file else return
   @save_problem = none
   file.save(@app.book, @app.hero) catch e { @save_problem = e.reason }
 }
 
 fn State.save_last(edit self) {
+  // It's only skipped if there's no need for it.
+  claim if old @file is not none {
+    HeroFile.save called or HeroFile.needs_last_save returned false
+  }
+
   if @file is some(file) and file.needs_last_save(@app.hero) { @save() }
 }
 
