@@ -2,11 +2,11 @@
 # Stops runs whose terminal no longer takes output, which a simulated terminal can't do. Each takes
 # some seconds to give up on its terminal, so they go side by side.
 import contextlib, itertools, os, subprocess, termios, time
-from signal import SIGHUP, SIGINT, SIGQUIT, SIGTERM
-from on_terminal import Run, kit
+from signal import SIGHUP, SIGTERM
+from on_terminal import Run, kit, stop_signals
 
 
-# The terminal's buffer fills at some point in a run's last output, or before it.
+# Turns the page back and forth, while nothing reads what's drawn.
 def stop_reading(turns):
     def freeze(run):
         for turn in range(turns):
@@ -20,13 +20,18 @@ def stop_output(run):
     termios.tcflow(run.inner, termios.TCOOFF)
 
 
+# A terminal's buffer holds about a dozen pages, so 40 keys fill it well before the signal. Which key
+# fills it depends on the machine, so each count from 4 to 15 is tried. That leaves some runs with
+# room for only a part of their last output, such as what puts the screen back.
+full = [stop_reading(40)]
+nearly_full = [stop_reading(turns) for turns in range(4, 16)]
+
 # How the terminal freezes, the key that's pressed next, the signal, and what became of any file.
-signals = [SIGHUP, SIGINT, SIGQUIT, SIGTERM]
 keys = [b"", b"\x1b[D", b"q", b"\x03", b"\x1a"]
 files = ["none", "removed", "replaced"]
-cases = [*itertools.product([stop_reading(40)], [b""], signals, files),
-         *itertools.product(map(stop_reading, range(4, 16)), [b""], [SIGTERM], files),
-         *itertools.product([stop_output], keys, signals, files)]
+cases = [*itertools.product(full, [b""], stop_signals, files),
+         *itertools.product(nearly_full, [b""], [SIGTERM], files),
+         *itertools.product([stop_output], keys, stop_signals, files)]
 
 with contextlib.ExitStack() as stack:
     runs = []
@@ -39,8 +44,8 @@ with contextlib.ExitStack() as stack:
         runs.append(run)
 
     for run, (freeze, key, signal, file) in zip(runs, cases):
-        while file != "none" and run.title() != "Wren, level 3 Wrecker":
-            assert run.child.poll() is None
+        if file != "none":
+            run.wait_for_save("Wren, level 3 Wrecker")
         freeze(run)
         if file == "removed":
             os.remove(run.file)

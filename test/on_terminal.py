@@ -1,16 +1,27 @@
-# A helper for scripts: runs the built program on a real terminal, in a new folder of its own.
+# A helper for scripts: runs the built program on a real terminal.
 import fcntl, os, pty, select, struct, subprocess, tempfile, termios, time
+from signal import SIGHUP, SIGINT, SIGQUIT, SIGTERM
 
 program = os.environ["PROGRAM"]
+stop_signals = [SIGHUP, SIGINT, SIGQUIT, SIGTERM]
 wren = '{"rulebook":"Lantern Coast","name":"Wren","levels":[["Wrecker"]]}'
 kit = '{"rulebook":"Lantern Coast","name":"Kit","levels":[[]]}'
 
 
+# Calls `is_done` until it's true, and fails if that takes too long.
+def wait_until(is_done, describe_failure):
+    deadline = time.monotonic() + 20
+    while not is_done():
+        assert time.monotonic() < deadline, describe_failure()
+
+
 class Run:
-    # With `has_file`, it's given wren.json, which holds Wren at level 1. Otherwise she's built.
-    def __init__(self, has_file, wrapper=(), stderr=None):
-        self.folder = tempfile.mkdtemp(dir=".")
+    # With `has_file`, it's given wren.json, which holds Wren at level 1. Otherwise it's given no
+    # file, and a Wrecker called `name` is built. It runs in a new folder, unless one is given.
+    def __init__(self, has_file, name="Wren", folder=None, wrapper=(), stderr=None):
+        self.folder = folder or tempfile.mkdtemp(dir=".")
         self.file = os.path.join(self.folder, "wren.json")
+        self.first_keys = b"" if has_file else f" n{name}\r".encode()
         if has_file:
             self.write_file(wren)
         self.shown = b""
@@ -23,8 +34,7 @@ class Run:
 
     def __enter__(self):
         self.wait_for(b"Where do you come from?")
-        if not os.path.exists(self.file):
-            self.type(b" nWren\r")
+        self.type(self.first_keys)
         return self
 
     def __exit__(self, *_):
@@ -45,7 +55,7 @@ class Run:
             os.close(self.terminal)
             self.terminal = None
 
-    # A key is typed, and a signal is sent.
+    # The way is "close", to close the terminal, or bytes to type, or a signal to send.
     def leave(self, way):
         if way == "close":
             self.close_terminal()
@@ -55,13 +65,22 @@ class Run:
             self.child.send_signal(way)
 
     def wait_for(self, text):
-        deadline = time.monotonic() + 20
-        while text not in self.shown:
-            assert time.monotonic() < deadline, f"it didn't show {text}, but {self.shown[-300:]}"
-            if select.select([self.terminal], [], [], 0.1)[0]:
+        def has_shown():
+            if text not in self.shown and select.select([self.terminal], [], [], 0.1)[0]:
                 self.shown += os.read(self.terminal, 65536)
+            return text in self.shown
 
-    def title(self):
-        command = [program, "wren.json", "--print"]
+        wait_until(has_shown, lambda: f"it didn't show {text}, but {self.shown[-300:]}")
+
+    def wait_for_save(self, title):
+        def has_saved():
+            assert self.child.poll() is None, "it ended by itself"
+            return self.title() == title
+
+        wait_until(has_saved, lambda: f"it didn't save {title}, but {self.title()}")
+
+    # The title of the sheet of the hero in the file, or why there's none.
+    def title(self, file="wren.json"):
+        command = [program, file, "--print"]
         printed = subprocess.run(command, cwd=self.folder, capture_output=True, text=True)
         return printed.stdout.splitlines()[1] if printed.returncode == 0 else printed.stderr

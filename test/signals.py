@@ -1,12 +1,16 @@
 #!/usr/bin/env python3
 # Follows each way out with a flood of signals, to find a moment at which one isn't held off. A
 # simulated run takes no time between its waits, so only a real one has such moments.
-import itertools, time
-from signal import SIGHUP, SIGINT, SIGQUIT, SIGTERM
-from on_terminal import Run, kit
+import itertools
+from on_terminal import Run, kit, stop_signals, wait_until
 
-signals = [SIGHUP, SIGINT, SIGQUIT, SIGTERM]
-for first, further in itertools.product([b"q", b"\x03", *signals], signals):
+
+def has_ended_after(run, signal):
+    run.leave(signal)
+    return run.child.poll() is not None
+
+
+for first, further in itertools.product([b"q", b"\x03", *stop_signals], stop_signals):
     for has_file, is_replaced in [(False, False), (True, False), (True, True)]:
         with Run(has_file) as run:
             if is_replaced:
@@ -14,10 +18,8 @@ for first, further in itertools.product([b"q", b"\x03", *signals], signals):
             run.type(b"l")
             run.wait_for(b"L2")
             run.leave(first)
-            deadline = time.monotonic() + 20
-            while run.child.poll() is None:
-                assert time.monotonic() < deadline, f"it didn't end after {first} and {further}"
-                run.leave(further)
+            wait_until(lambda: has_ended_after(run, further),
+                       lambda: f"it didn't end after {first} and {further}")
 
             if is_replaced:
                 run.wait_for(b"something else has changed the file")
