@@ -16,14 +16,16 @@ def wait_until(is_done, describe_failure):
 
 
 class Run:
-    # With `has_file`, it's given wren.json, which holds Wren at level 1. Otherwise it's given no
-    # file, and a Wrecker called `name` is built. It runs in a new folder, unless one is given.
-    def __init__(self, has_file, name="Wren", folder=None, wrapper=(), stderr=None):
+    # With `has_file`, it's given wren.json, which holds Wren at level 1 unless `is_new`. If there's
+    # no hero to open, a Wrecker called `name` is built. It runs in a new folder, or in `folder`.
+    def __init__(self, has_file, is_new=False, name="Wren", folder=None, wrapper=(), stderr=None):
         self.folder = folder or tempfile.mkdtemp(dir=".")
         self.file = os.path.join(self.folder, "wren.json")
-        self.first_keys = b"" if has_file else f" n{name}\r".encode()
-        if has_file:
+        if has_file and not is_new:
             self.write_file(wren)
+            self.first_keys = b""
+        else:
+            self.first_keys = f" n{name}\r".encode()
         self.shown = b""
         self.terminal, self.inner = pty.openpty()
         fcntl.ioctl(self.inner, termios.TIOCSWINSZ, struct.pack("HHHH", 24, 80, 0, 0))
