@@ -1,5 +1,5 @@
 import random
-import ./helpers { hero_with, wren }
+import ./helpers { hero_with, equipped }
 import ./rulebook_file
 import ./samples { all_rows, random_book, random_hero }
 import ./sheet { sheet }
@@ -160,7 +160,7 @@ test "for any rulebook, a notice names just the picks that were lost, or else wo
 }
 
 test "of two equal entries, the one on the selected row is removed" {
-  var app = app_with(["{wren}, -3 Inn, -1 Toll, -3 Inn"])
+  var app = app_with(["{equipped}, -3 Inn, -1 Toll, -3 Inn"])
   app.select(:first_level(:gear), `Expense "Inn"`)
   app.drop_selected()
   expect app.rows().last_items(2).map(pick => pick.name()) == [`Expense "Toll"`, `Expense "Inn"`]

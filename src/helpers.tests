@@ -19,8 +19,8 @@ pub fn pick_of(book: Rulebook, level: Level, text: Str, serial: Size = 0) -> Pic
   Pick { level, action }
 }
 
-// The hero of the cases for sales and entries has this first level, and 5 of her 30 coins left.
-pub const wren = "Wrecker, Might, Might, Gutting Knife, Oilskin Coat, Sharkskin Jack"
+// A first level with three items to sell, which leave 5 of its 30 coins. The jack beats the coat.
+pub const equipped = "Wrecker, Might, Might, Gutting Knife, Oilskin Coat, Sharkskin Jack"
 
 // Each text lists one level's picks, with commas between them.
 pub fn hero_with(book: Rulebook, levels: [Str]) -> Hero {

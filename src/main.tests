@@ -1,46 +1,20 @@
-// These tests run the real main on a simulated machine, where waiting takes no time.
-import file_details
-import io
-import extra/tui
+// These tests run the real main on a simulated machine.
 import server/scenarios {
-  HostProcess, becomes_true, main_host, read_file, run_command, set_disk_fault, start_command,
-  write_file,
+  HostProcess, becomes_true, read_file, run_command, set_disk_fault, start_command, write_file,
 }
-
-const right = "\x1b[C"
-const down = "\x1b[B"
-const home = "\x1b[H"
-const end = "\x1b[F"
-
-fn screen(run: HostProcess) -> Text {
-  var pane = tui.Pane.new(80, 24, 0)
-  _ = pane.push(run.terminal_output().bytes)
-  pane.frame(0).text()
-}
-
-// Types the keys, and waits for the screen to show the text.
-fn press(run: HostProcess, keys: Str, expected: Str) {
-  run.type_text(keys)
-  expect becomes_true(2s, () => screen(run).contains(expected))
-}
-
-fn started(arguments: Str) -> HostProcess {
-  run = start_command(arguments, has_terminal: true)
-  press(run, "", "Where do you come from?")
-  run
-}
-
-fn printed_title() -> Text {
-  run_command("wren.json --print").stdout.lines().get(1) else "nothing"
+import ./helpers { lantern_coast }
+import ./keys { ctrl_z, down, end, home, right }
+import ./runs {
+  WayOut, folder, kit_json, last_words, leave, make_folder_read_only, press, printed_title,
+  remove_file, saved_as, screen, sheet_in, started, wren_json,
 }
 
 test "q puts the terminal back, and prints the sheet" with scenarios {
   scenarios.run(main, autostart: false, () => {
     run = started("")
-    run.type_text(" q")
+    leave(run, :q, after: " ")
     expect run.wait_for_exit(2s) == 0
-    after_screen = run.terminal_output().cut_text("\x1b[?1049l").1 else "still full-screen"
-    expect after_screen.contains("A nameless hero, level 1 Wrecker")
+    expect last_words(run).contains("A nameless hero, level 1 Wrecker")
   })
 }
 
@@ -55,8 +29,6 @@ test "a hero is saved as it changes, and carries on after a kill" with scenarios
   })
 }
 
-const wren = `{"rulebook": "Lantern Coast", "name": "Wren", "levels": [["Wrecker"], []]}`
-
 // Each of these changes one thing about Wren: the keys, and the sheet's title afterward.
 const single_changes: List<(Text, Text)> = [
   ("n\x15Kit\r", "Kit, level 2 Wrecker"),
@@ -70,7 +42,7 @@ const single_changes: List<(Text, Text)> = [
 test "any one change is saved within a quarter of a second, and so is its undo" with scenarios {
   (keys, title) = single_changes[each(0..single_changes.size)]
   scenarios.run(main, autostart: false, () => {
-    write_file("wren.json", wren)
+    write_file("wren.json", wren_json)
     run = started("wren.json")
     run.type_text(keys)
     scenarios.wait(300ms)  // This allows for the time that the disk takes.
@@ -85,22 +57,31 @@ test "any one change is saved within a quarter of a second, and so is its undo" 
 test "any one change is saved on the way out" with scenarios {
   (keys, title) = single_changes[each(0..single_changes.size)]
   scenarios.run(main, autostart: false, () => {
-    write_file("wren.json", wren)
+    write_file("wren.json", wren_json)
     run = started("wren.json")
-    run.type_text("{keys}q")
+    leave(run, :q, after: keys)
     expect run.wait_for_exit(2s) == 0 and printed_title() == title
   })
 }
 
 // Ctrl-C, Ctrl-Z and the keys that open a dialog, alone and together.
-const next_keys: List<Text> = ["\x03", "\x1a", "?", "?\x03", "?\x1a", "n", "n\x1a", "\t\r\x1a"]
+const next_keys: List<Text> = [
+  WayOut.ctrl_c.key,
+  ctrl_z,
+  "?",
+  "?{WayOut.ctrl_c.key}",
+  "?{ctrl_z}",
+  "n",
+  "n{ctrl_z}",
+  "\t\r{ctrl_z}",
+]
 
 test "any one change is saved within a quarter of a second, whatever is pressed next"
     with scenarios {
   (keys, title) = single_changes[each(0..single_changes.size)]
   next = next_keys[each(0..next_keys.size)]
   scenarios.run(main, autostart: false, () => {
-    write_file("wren.json", wren)
+    write_file("wren.json", wren_json)
     started("wren.json").type_text("{keys}{next}")
     scenarios.wait(300ms)
     expect printed_title() == title
@@ -121,7 +102,7 @@ test "sales and entries are the same when the hero is opened again" with scenari
     bottom = screen(first)
     press(first, home, `The "Gull" wreck +1,000,000 coins`)
     top = screen(first)
-    first.type_text("q")
+    leave(first, :q)
     expect first.wait_for_exit(2s) == 0
 
     printed = run_command("wren.json --print").stdout
@@ -137,24 +118,24 @@ test "sales and entries are the same when the hero is opened again" with scenari
 
 test "a hero that's only looked at isn't written again" with scenarios {
   scenarios.run(main, autostart: false, () => {
-    write_file("wren.json", wren)
+    write_file("wren.json", wren_json)
     run = started("wren.json")
     press(run, "{right}\t\r\r{right}", "Skills: 6 skill points left")
     scenarios.wait(1s)
-    run.type_text("q")
-    expect run.wait_for_exit(2s) == 0 and read_file("wren.json") == wren
+    leave(run, :q)
+    expect run.wait_for_exit(2s) == 0 and read_file("wren.json") == wren_json
   })
 }
 
 test "after a kill, a power cut or a disk error, the file has the old hero or the new"
     with scenarios {
   scenarios.run(main, autostart: false, () => {
-    write_file("wren.json", wren)
+    write_file("wren.json", wren_json)
     var exit_code: Int? = none
     simulate(() => {
       run = start_command("wren.json", has_terminal: true)
       _ = becomes_true(2s, () => screen(run).contains("Where do you come from?"))
-      run.type_text("lq")
+      leave(run, :q, after: "l")
       exit_code = run.wait_for_exit(60s)
     })
 
@@ -166,7 +147,7 @@ test "after a kill, a power cut or a disk error, the file has the old hero or th
 test "Ctrl-C isn't a success, but the last change is saved" with scenarios {
   scenarios.run(main, autostart: false, () => {
     run = started("wren.json")
-    run.type_text(" \x03")
+    leave(run, :ctrl_c, after: " ")
     expect run.wait_for_exit(2s) == 130
     expect printed_title() == "A nameless hero, level 1 Wrecker"
   })
@@ -175,7 +156,7 @@ test "Ctrl-C isn't a success, but the last change is saved" with scenarios {
 test "the last change is saved before Ctrl-Z suspends the program" with scenarios {
   scenarios.run(main, autostart: false, () => {
     run = started("wren.json")
-    run.type_text(" \x1a")
+    run.type_text(" {ctrl_z}")
     scenarios.wait(300ms)
     expect printed_title() == "A nameless hero, level 1 Wrecker"
   })
@@ -185,8 +166,8 @@ test "after SIGTERM, the terminal is put back and the last change is saved" with
   scenarios.run(main, autostart: false, () => {
     run = started("wren.json")
     press(run, " ", "[x] Wrecker")
-    run.signal(:term)
-    expect run.wait_for_exit(2s) == 143 and run.terminal_output().contains("\x1b[?1049l")
+    leave(run, :sigterm)
+    expect run.wait_for_exit(2s) == 143 and last_words(run) == ""
     expect printed_title() == "A nameless hero, level 1 Wrecker"
   })
 }
@@ -194,8 +175,8 @@ test "after SIGTERM, the terminal is put back and the last change is saved" with
 test "of two runs that change one file at once, one is saved and the other is told" with scenarios {
   scenarios.run(main, autostart: false, () => {
     (first, second) = (started("wren.json"), started("wren.json"))
-    first.type_text(" q")
-    second.type_text("{down} q")
+    leave(first, :q, after: " ")
+    leave(second, :q, after: "{down} ")
     codes = (first.wait_for_exit(5s), second.wait_for_exit(5s))
     (background, loser) = if codes.0 == 0 { ("Wrecker", second) } else { ("Smuggler", first) }
     expect codes == (0, 1) or codes == (1, 0)
@@ -228,21 +209,20 @@ test "a file that isn't a hero is left alone" with scenarios {
 
 test "a file that's edited during a run is left alone, and the sheet is printed" with scenarios {
   scenarios.run(main, autostart: false, () => {
-    write_file("wren.json", wren)
+    write_file("wren.json", wren_json)
     run = started("wren.json")
-    edited = wren.replace("Wren", "Kit")
+    edited = wren_json.replace("Wren", "Kit")
     write_file("wren.json", edited)
     press(run, "l", "Not saved: something else has changed the file")
-    run.type_text("\x03")
+    leave(run, :ctrl_c)
     expect run.wait_for_exit(2s) == 1 and read_file("wren.json") == edited
-    after_screen = run.terminal_output().cut_text("\x1b[?1049l").1 else "still full-screen"
-    expect after_screen.contains("Wren, level 3 Wrecker")
+    expect last_words(run).contains("Wren, level 3 Wrecker")
   })
 }
 
 test "a file that can't be read isn't taken for a new hero" with scenarios {
   scenarios.run(main, autostart: false, () => {
-    write_file("heroes/wren.json", wren)
+    write_file("heroes/wren.json", wren_json)
     result = run_command("heroes")
     expect result.exit_code == 1 and result.stderr.contains("can't open the hero")
   })
@@ -268,8 +248,6 @@ test "another rulebook can be given" with scenarios {
     expect result.exit_code == 1 and result.stderr.contains("the rulebook isn't valid")
   })
 }
-
-const lantern_coast: [u8] = embed "lantern_coast.json"
 
 // A thorough run damages these two files, to look for a panic.
 test "a copy of the built-in rulebook gives the same sheet" with scenarios {
@@ -303,23 +281,9 @@ test "it says so if there's no terminal, or nothing to print" with scenarios {
 
 // These are runs that are given no file.
 
-// What the run printed once it had put the terminal back.
-fn last_words(run: HostProcess) -> Text {
-  (run.terminal_output().cut_text("\x1b[?1049l").1 else "still full-screen").replace("\r", "")
-}
-
-// The simulated machine starts with a folder named data.
-fn folder() -> List<Text> {
-  main_host().run_function(() => io.list_names(".")).filter(name => name != "data")
-}
-
-fn sheet_in(file: Str) -> Text { run_command("{file} --print").stdout }
-
-fn saved_as(file: Str) -> Text { "Saved as {file}. Give that file to carry on.\n" }
-
 fn finished(keys: Str) -> HostProcess {
   run = started("")
-  run.type_text("{keys}q")
+  leave(run, :q, after: keys)
   expect run.wait_for_exit(2s) == 0
   run
 }
@@ -341,7 +305,7 @@ test "q prints the sheet, and then says where the hero is" with scenarios {
 test "Ctrl-C keeps eight levels with a sale and entries, and prints no sheet" with scenarios {
   scenarios.run(main, autostart: false, () => {
     run = started("")
-    run.type_text("{build_wren}llllllt10\rWreck\rl{down}{down} e4\rInn\r\x03")
+    leave(run, :ctrl_c, after: "{build_wren}llllllt10\rWreck\rl{down}{down} e4\rInn\r")
     expect run.wait_for_exit(2s) == 130 and last_words(run) == saved_as("wren.json")
 
     again = started("wren.json")
@@ -355,12 +319,12 @@ test "Ctrl-C keeps eight levels with a sale and entries, and prints no sheet" wi
 }
 
 test "a signal to stop keeps the hero, and still ends the run" with scenarios {
-  (signal, code) = each((unix.SignalKind.hup, 129), (:int, 130), (:quit, 131), (:term, 143))
+  way = each(WayOut.sighup, :sigint, :sigquit, :sigterm)
   scenarios.run(main, autostart: false, () => {
     run = started("")
     press(run, " nWren\r", "Wren, level 1 Wrecker")
-    run.signal(signal)
-    expect run.wait_for_exit(2s) == code and last_words(run) == saved_as("wren.json")
+    leave(run, way)
+    expect run.wait_for_exit(2s) == way.exit_code and last_words(run) == saved_as("wren.json")
     expect printed_title() == "Wren, level 1 Wrecker"
   })
 }
@@ -369,9 +333,9 @@ test "a second Ctrl-C doesn't cut a slow save short" with scenarios {
   scenarios.run(main, autostart: false, () => {
     run = started("")
     set_disk_fault(:slow(1s))
-    run.type_text(" nWren\r\x03")
+    leave(run, :ctrl_c, after: " nWren\r")
     scenarios.wait(500ms)
-    run.signal(:int)
+    leave(run, :sigint)
     expect run.wait_for_exit(10s) == 130 and last_words(run) == saved_as("wren.json")
     expect printed_title() == "Wren, level 1 Wrecker"
   })
@@ -409,7 +373,7 @@ test "a hero that's as it began isn't saved, and nothing is said" with scenarios
     expect words.contains("A nameless hero, level 1\n") and not words.lower_ascii().contains("save")
 
     run = started("")
-    run.type_text("{keys}\x03")
+    leave(run, :ctrl_c, after: keys)
     expect run.wait_for_exit(2s) == 130 and last_words(run) == "" and folder().is_empty()
   })
 }
@@ -419,7 +383,7 @@ test "only the name at the end makes a file" with scenarios {
     run = started("")
     press(run, "nWren\r", "Wren, level 1")
     scenarios.wait(1s)
-    run.type_text("n\x15Kit\rq")
+    leave(run, :q, after: "n\x15Kit\r")
     expect run.wait_for_exit(2s) == 0 and folder() == ["kit.json"]
   })
 }
@@ -427,19 +391,19 @@ test "only the name at the end makes a file" with scenarios {
 test "naming a hero that was given a file makes no second one" with scenarios {
   scenarios.run(main, autostart: false, () => {
     run = started("party.json")
-    run.type_text("nWren\rq")
+    leave(run, :q, after: "nWren\r")
     expect run.wait_for_exit(2s) == 0 and folder() == ["party.json"]
     expect last_words(run) == sheet_in("party.json")
   })
 }
 
 test "in a folder that can't be written, the sheet is printed and then the reason" with scenarios {
-  way_out = each("\x03", "q", "a signal")
+  way = each(WayOut.ctrl_c, :q, :sigterm)
   scenarios.run(main, autostart: false, () => {
-    main_host().run_function(() => file_details.chmod(".", 0o555))
+    make_folder_read_only()
     run = started("")
     press(run, " ", "[x] Wrecker")
-    if way_out == "a signal" { run.signal(:term) } else { run.type_text(way_out) }
+    leave(run, way)
     expect run.wait_for_exit(2s) == 1 and folder().is_empty()
 
     (printed, reason) = last_words(run).cut_text("hero: can't save the hero")
@@ -451,10 +415,10 @@ test "in a folder that can't be written, the sheet is printed and then the reaso
 
 test "an earlier hero of the same name is left alone" with scenarios {
   scenarios.run(main, autostart: false, () => {
-    write_file("wren.json", wren)
+    write_file("wren.json", wren_json)
     run = finished("{down} nWREN!\r")
     expect last_words(run) == sheet_in("wren-2.json") + saved_as("wren-2.json")
-    expect read_file("wren.json") == wren
+    expect read_file("wren.json") == wren_json
   })
 }
 
@@ -462,7 +426,7 @@ test "runs that end at once with the same name each get a file of their own" wit
   scenarios.run(main, autostart: false, () => {
     runs = [started(""), started(""), started("")]
     set_disk_fault(:slow(100ms))
-    for index, run in runs { run.type_text("{down.repeat(index)} q") }
+    for index, run in runs { leave(run, :q, after: "{down.repeat(index)} ") }
     for run in runs { expect run.wait_for_exit(10s) == 0 }
 
     files = folder()
@@ -476,17 +440,17 @@ test "runs that end at once with the same name each get a file of their own" wit
 test "after a kill, a power cut or a disk error, what the run said of saving is true"
     with scenarios {
   scenarios.run(main, autostart: false, () => {
-    write_file("wren.json", wren)
+    write_file("wren.json", wren_json)
     var exit_code: Int? = none, words = "", has_started = false
     simulate(() => {
       run = start_command("", has_terminal: true)
       has_started = becomes_true(2s, () => screen(run).contains("Where do you come from?"))
-      run.type_text("{down} nWren\rq")
+      leave(run, :q, after: "{down} nWren\r")
       exit_code = run.wait_for_exit(60s)
       words = last_words(run)
     })
 
-    expect read_file("wren.json") == wren
+    expect read_file("wren.json") == wren_json
 
     // One of the faults breaks standard error, so a run that succeeds may have no way to say so.
     if exit_code == 0 {
@@ -512,11 +476,7 @@ test "--help says what quitting does" with scenarios {
 
 // The rest are about how a run ends.
 
-const kit = `{"rulebook":"Lantern Coast","name":"Kit","levels":[[]]}`
-const ctrl_c = "\x03"
 const changed_file = "hero: can't save the hero, whose choices are on the sheet above: something else has changed the file\n"
-
-fn remove_file(name: Str) { main_host().run_function(() => io.remove("./{name}")) }
 
 // Takes Wrecker, names the hero Wren, adds two levels, and waits a second.
 fn with_wren_built(arguments: Str) -> HostProcess {
@@ -527,25 +487,25 @@ fn with_wren_built(arguments: Str) -> HostProcess {
 }
 
 test "a file that's removed after the last change is written again" with scenarios {
-  (key, code) = each((ctrl_c, 130), ("q", 0))
+  way = each(WayOut.ctrl_c, :q)
   scenarios.run(main, autostart: false, () => {
     run = with_wren_built("wren.json")
     remove_file("wren.json")
-    run.type_text(key)
-    expect run.wait_for_exit(2s) == code and printed_title() == "Wren, level 3 Wrecker"
-    expect last_words(run) == if key == "q" { sheet_in("wren.json") } else { "" }
+    leave(run, way)
+    expect run.wait_for_exit(2s) == way.exit_code and printed_title() == "Wren, level 3 Wrecker"
+    expect last_words(run) == if way is :q { sheet_in("wren.json") } else { "" }
   })
 }
 
 test "a file that's replaced after the last change is left alone, and the save fails"
     with scenarios {
-  key = each(ctrl_c, "q")
+  way = each(WayOut.ctrl_c, :q)
   scenarios.run(main, autostart: false, () => {
     run = with_wren_built("wren.json")
     printed = sheet_in("wren.json")
-    write_file("wren.json", kit)
-    run.type_text(key)
-    expect run.wait_for_exit(2s) == 1 and read_file("wren.json") == kit
+    write_file("wren.json", kit_json)
+    leave(run, way)
+    expect run.wait_for_exit(2s) == 1 and read_file("wren.json") == kit_json
     expect last_words(run) == printed + changed_file and folder() == ["wren.json"]
   })
 }
@@ -553,8 +513,8 @@ test "a file that's replaced after the last change is left alone, and the save f
 test "a hero that's already in its file needs nothing more of the disk" with scenarios {
   scenarios.run(main, autostart: false, () => {
     run = with_wren_built("wren.json")
-    main_host().run_function(() => file_details.chmod(".", 0o555))
-    run.type_text("q")
+    make_folder_read_only()
+    leave(run, :q)
     expect run.wait_for_exit(2s) == 0 and last_words(run) == sheet_in("wren.json")
   })
 }
@@ -562,28 +522,15 @@ test "a hero that's already in its file needs nothing more of the disk" with sce
 test "a run that only turned the pages doesn't mind what became of its file" with scenarios {
   is_removed = each(false, true)
   scenarios.run(main, autostart: false, () => {
-    write_file("wren.json", wren)
+    write_file("wren.json", wren_json)
     printed = sheet_in("wren.json")
     run = started("wren.json")
     press(run, "{right}{right}", "Skills: 6 skill points left")
-    if is_removed { remove_file("wren.json") } else { write_file("wren.json", kit) }
-    run.type_text("q")
+    if is_removed { remove_file("wren.json") } else { write_file("wren.json", kit_json) }
+    leave(run, :q)
     expect run.wait_for_exit(2s) == 0 and last_words(run) == printed
-    expect if is_removed { folder().is_empty() } else { read_file("wren.json") == kit }
+    expect if is_removed { folder().is_empty() } else { read_file("wren.json") == kit_json }
   })
-}
-
-table WayOut | key: Str | signal: unix.SignalKind? | exit_code: Int {
-  q          | "q"      | none                     | 0
-  ctrl_c     | "\x03"   | none                     | 130
-  sighup     | ""       | :hup                     | 129
-  sigint     | ""       | :int                     | 130
-  sigquit    | ""       | :quit                    | 131
-  sigterm    | ""       | :term                    | 143
-}
-
-fn leave(run: HostProcess, way: WayOut) {
-  if way.signal is some(signal) { run.signal(signal) } else { run.type_text(way.key) }
 }
 
 type Event = add_level | remove_level | remove_file | replace_file
@@ -593,7 +540,7 @@ test "whatever becomes of the file, and whenever, it ends with my hero or I'm to
   way: WayOut,
 ) with scenarios {
   scenarios.run(main, autostart: false, () => {
-    write_file("wren.json", wren)
+    write_file("wren.json", wren_json)
     run = started("wren.json")
     var level = 2, has_changed = false, is_replaced = false
     for event in events.first_items(6) {
@@ -612,7 +559,7 @@ test "whatever becomes of the file, and whenever, it ends with my hero or I'm to
         }
         :replace_file => {
           is_replaced = true
-          write_file("wren.json", kit)
+          write_file("wren.json", kit_json)
         }
       }
 
@@ -649,7 +596,7 @@ test "the last line asks for the same --rules, if any were given" with scenarios
   scenarios.run(main, autostart: false, () => {
     write_my_rules()
     run = started("--rules mine.json")
-    run.type_text("{buy_coat}q")
+    leave(run, :q, after: buy_coat)
     expect run.wait_for_exit(2s) == 0
 
     printed = sheet_in("wren.json --rules mine.json")
@@ -707,9 +654,7 @@ test "however slow the disk, no further way out costs me the save or the report 
 ) with scenarios {
   scenarios.run(main, autostart: false, () => {
     run = started(if has_file { "wren.json" } else { "" })
-    if not can_save {
-      main_host().run_function(() => file_details.chmod(".", 0o555))
-    }
+    if not can_save { make_folder_read_only() }
 
     set_disk_fault(:slow(100ms * sync_time), optional: true)
     run.type_text(" nWren\r")

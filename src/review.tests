@@ -1,4 +1,4 @@
-import ./helpers { hero_with, pick_of, wren }
+import ./helpers { hero_with, pick_of, equipped }
 import ./pick { Problem }
 import ./rulebook_file
 
@@ -96,20 +96,20 @@ test "a new pick leaves enough for each one below it, at the time that it's paid
 }
 
 test "an expense is paid last, in full or not at all, and later treasure doesn't help it" {
-  expect marks(["{wren}, -6 Inn, -5 Ferry, -1 Toll", "+50 Wreck"]) == [
+  expect marks(["{equipped}, -6 Inn, -5 Ferry, -1 Toll", "+50 Wreck"]) == [
     (1, `Expense "Inn"`, :cannot_afford(:coin, 6, 5)),
     (1, `Expense "Toll"`, :cannot_afford(:coin, 1, 0)),
   ]
-  expect marks(["-3 Inn, {wren}, Sling"]) == [(1, `Expense "Inn"`, :cannot_afford(:coin, 3, 2))]
-  expect marks(["{wren}, -6 Inn, Felt Boots, +8 Wreck"]).is_empty()
+  expect marks(["-3 Inn, {equipped}, Sling"]) == [(1, `Expense "Inn"`, :cannot_afford(:coin, 3, 2))]
+  expect marks(["{equipped}, -6 Inn, Felt Boots, +8 Wreck"]).is_empty()
 }
 
 test "new gear can't take the coins of an expense that counts at its level" {
-  expect offered(["{wren}, -3 Inn"], 1, "Sling") == :marked(:cannot_afford(:coin, 3, 2))
-  expect offered(["{wren}, -6 Inn"], 1, "Sling") == :paid(3)
-  expect offered([wren, "-20 Boat"], 1, "Sling") == :paid(3)
-  expect offered([wren, "-20 Boat"], 1, "-5 Inn") == :paid(5)
-  expect offered(["{wren}, -3 Inn"], 1, "-3 Inn") == :marked(:cannot_afford(:coin, 3, 2))
+  expect offered(["{equipped}, -3 Inn"], 1, "Sling") == :marked(:cannot_afford(:coin, 3, 2))
+  expect offered(["{equipped}, -6 Inn"], 1, "Sling") == :paid(3)
+  expect offered([equipped, "-20 Boat"], 1, "Sling") == :paid(3)
+  expect offered([equipped, "-20 Boat"], 1, "-5 Inn") == :paid(5)
+  expect offered(["{equipped}, -3 Inn"], 1, "-3 Inn") == :marked(:cannot_afford(:coin, 3, 2))
 }
 
 test "a sold item meets no need from the level of its sale, but earlier choices still count" {

@@ -1,5 +1,5 @@
 import random
-import ./helpers { hero_with, wren }
+import ./helpers { hero_with, equipped }
 import ./rulebook_file
 import ./samples { random_book, random_hero }
 
@@ -102,13 +102,13 @@ test "each entry that counts has a line under its level, and one that's marked h
 }
 
 test "a warning about an expense doesn't disown another with the same note" {
-  text = sheet_of(["{wren}, -3 Inn, -3 Inn"])
+  text = sheet_of(["{equipped}, -3 Inn, -3 Inn"])
   expect text.contains(`! Level 1: One Expense "Inn" doesn't count.`)
   expect text.count(`Expense "Inn": -3 coins`) == 1
 }
 
 test "Gear has only what's still owned, and each sale has a line under its level" {
-  text = sheet_of([wren, "Sale of Oilskin Coat, Sale of Gutting Knife, Gutting Knife, +2 Tip"])
+  text = sheet_of([equipped, "Sale of Oilskin Coat, Sale of Gutting Knife, Gutting Knife, +2 Tip"])
   expect text.contains("""
     GEAR
       Sharkskin Jack     +2 Guard (armor)
@@ -124,7 +124,7 @@ test "Gear has only what's still owned, and each sale has a line under its level
 }
 
 test "a long note is wrapped to the width of the sheet" {
-  text = sheet_of([wren, "+1 {"very ".repeat(30)}long"])
+  text = sheet_of([equipped, "+1 {"very ".repeat(30)}long"])
   expect text.count("very") == 30 and text.lines().all(line => line.size <= page_width)
 }
 

@@ -1,18 +1,13 @@
 // A Session runs the view with no terminal.
 import random
-import ./helpers { hero_with, lantern_coast, wren }
+import ./helpers { hero_with, lantern_coast, equipped }
 import ./hero { Hero }
+import ./keys { down, left, page_down, right, up }
 import ./pick { Entry, Pick, Sale }
 import ./review { is_met, offer, review }
 import ./rulebook { Choice, Currency, Rulebook }
 import ./rulebook_file
 import ./samples { all_rows, random_book, random_hero }
-
-const down = "\x1b[B"
-const right = "\x1b[C"
-const left = "\x1b[D"
-const up = "\x1b[A"
-const page_down = "\x1b[6~"
 
 type Player { app: App, session: ui.Session }
 
@@ -267,7 +262,7 @@ test "a refusal writes a price and what's left alike, with commas" {
 }
 
 test "treasure pays for expenses, which are marked without it" {
-  var player = Player([wren])
+  var player = Player([equipped])
   expect player.press("{right.repeat(3)}e6\rInn\r").contains("expense costs 6 coins, with 5 left.")
   _ = player.press("\x1b")
   screen = player.press("t10\rWreck\re6\rInn\re6\rInn\r")
@@ -282,7 +277,7 @@ test "treasure pays for expenses, which are marked without it" {
 
 test "coins that aren't whole or are out of range are refused, whichever field is accepted" {
   typed = each("0", "2.5", "1000001", "", "-3", "ten", "2,5", "1 0", "99999999999999999999")
-  var player = Player([wren, ""])
+  var player = Player([equipped, ""])
   screen = player.press("{right.repeat(4)}{each("t", "e")}{typed}{each("\r", "\tInn\r")}")
   expect screen.contains("The coins must be a whole number from 1 to 1,000,000.")
   expect player.session.focused_name() == "Coins" and player.coins() == "25 + 20 = 45"
@@ -296,7 +291,7 @@ test "coins at either limit are accepted" {
 }
 
 test "a note that's blank or can't be printed is refused" {
-  var player = Player([wren])
+  var player = Player([equipped])
   _ = player.press("{right.repeat(3)}{each("t", "e")}1\r")
   player.app.typed_note = each("", "  ", "\u{a0}", "\u{200b}", "a\nb", "a\u{202e}b")
   expect player.press("\r").contains("The note must be one line of printable text")
@@ -304,7 +299,7 @@ test "a note that's blank or can't be printed is refused" {
 }
 
 test "entries are listed in the order made, and a new one is selected" {
-  var player = Player([wren, ""])
+  var player = Player([equipped, ""])
   _ = player.press("{right.repeat(4)}\te2\rZ\rt9\rY\re1\rA\re3\rGone\r-t1\rB\re1\rM\r")
   expect player.app.rows().filter(pick => pick.is_entry()).map(pick => pick.name())
     == [`Treasure "Y"`, `Treasure "B"`, `Expense "Z"`, `Expense "A"`, `Expense "M"`]
@@ -312,7 +307,7 @@ test "entries are listed in the order made, and a new one is selected" {
 }
 
 test "the other pages say where entries are recorded" {
-  var player = Player([wren])
+  var player = Player([equipped])
   expect player.press("{right.repeat(each(0, 1, 2, 4))}t")
     .contains("Record treasure on the Gear page")
   expect player.app.dialog is none
@@ -337,7 +332,7 @@ fn Player.sheet_part(self, heading: Str) -> Text {
 }
 
 test "selling earns half the price, changes no earlier page, and can be undone" {
-  var player = Player([wren])
+  var player = Player([equipped])
   expect player.press("l").contains("│ Sales ")
   expect player.sales()
     == ["Sale of Gutting Knife", "Sale of Oilskin Coat", "Sale of Sharkskin Jack"]
@@ -354,7 +349,7 @@ test "selling earns half the price, changes no earlier page, and can be undone" 
 }
 
 test "a sold item can be bought again, and sold again" {
-  var player = Player([wren, ""])
+  var player = Player([equipped, ""])
   _ = player.press_on(2, "Sale of Sharkskin Jack", " ")
   expect (player.score("Guard"), player.coins()) == (11, "25 + 28 = 53")
   expect player.press("+").contains("Sale of Sharkskin Jack is already taken.")
@@ -372,7 +367,7 @@ test "a sold item can be bought again, and sold again" {
 }
 
 test "a sale marks the choices at its level that needed the item, and a later sale of it" {
-  var player = Player([wren, "Brawler", "Whalebone Belt", "Breaker", ""])
+  var player = Player([equipped, "Brawler", "Whalebone Belt", "Breaker", ""])
   _ = player.press_on(5, "Sale of Whalebone Belt", " ")
   expect player.marks().is_empty()
   expect (player.score("Might"), player.score("Strike"), player.coins()) == (3, 7, "65 + 75 = 140")
@@ -389,7 +384,7 @@ test "a sale marks the choices at its level that needed the item, and a later sa
 }
 
 test "a marked sale and a marked expense show wherever other marks do" {
-  var player = Player([wren, "", "", "", "Sale of Sharkskin Jack", ""])
+  var player = Player([equipped, "", "", "", "Sale of Sharkskin Jack", ""])
   _ = player.press_on(6, "Might", "e138\rBoat\r")
   expect player.coins() == "163 + 0 = 163"
   expect player.press_on(1, "Sharkskin Jack", "-")
@@ -409,7 +404,7 @@ test "a marked sale and a marked expense show wherever other marks do" {
 }
 
 test "a sale is marked with its purchase, and counts again with it" {
-  var player = Player([wren, "Sale of Sharkskin Jack"])
+  var player = Player([equipped, "Sale of Sharkskin Jack"])
   _ = player.press("{down} {right}--")
   expect player.marks() == [(1, "Sharkskin Jack"), (2, "Sale of Sharkskin Jack")]
   expect player.coins() == "9 + 36 = 45"
@@ -429,7 +424,7 @@ fn with_house_rules(levels: [Str]) -> Player {
 }
 
 test "an item that grants points can't be sold, and a sold one meets no need" {
-  var player = with_house_rules([wren, ""])
+  var player = with_house_rules([equipped, ""])
   _ = player.press_on(2, "Sale of Gutting Knife", " ")
   expect player.sales() == ["Sale of Gutting Knife", "Sale of Sharkskin Jack"]
   expect player.press_on(2, "Sling", " ").contains("Sling needs Gutting Knife.")
@@ -438,7 +433,7 @@ test "an item that grants points can't be sold, and a sold one meets no need" {
 }
 
 test "sales and entries go with their level, and undo brings them back" {
-  var player = Player([wren, "+1000000 Wreck, Sale of Gutting Knife, -7 Sling"])
+  var player = Player([equipped, "+1000000 Wreck, Sale of Gutting Knife, -7 Sling"])
   start = player.app.hero
   expect player.press("x").contains("You'll lose 3 choices")
   _ = player.press("y")
@@ -461,7 +456,7 @@ fn Player.redundant(edit self, level: Level) -> List<Text> {
 }
 
 test "an owned item and its sale say so if it adds nothing, until it's sold or counts again" {
-  var player = Player([wren, ""])
+  var player = Player([equipped, ""])
   expect player.redundant(1) == ["Oilskin Coat"]
   expect player.press("").contains("[x] Oilskin Coat     yours, adds nothing")
   expect player.redundant(2) == ["Sale of Oilskin Coat", "Oilskin Coat"]
@@ -490,7 +485,7 @@ test "an item on offer adds nothing only if each of its bonuses is matched" {
 }
 
 test "an item that grants points never says that it adds nothing" {
-  var player = with_house_rules([each(wren, "Wrecker, Sharkskin Jack"), ""])
+  var player = with_house_rules([each(equipped, "Wrecker, Sharkskin Jack"), ""])
   expect player.redundant(1).is_empty() and player.redundant(2).is_empty()
 }
 
@@ -536,7 +531,7 @@ test "only the keys that drop do anything to an entry" {
 }
 
 test "a long note doesn't push the coins off its row" {
-  var player = Player([wren, "+1000000 {each("W", "灯").repeat(60)}"])
+  var player = Player([equipped, "+1000000 {each("W", "灯").repeat(60)}"])
   expect player.press(right.repeat(4)).lines()[4].contains(" +1,000,000 coins")
 }
 
@@ -559,7 +554,7 @@ test "points open to show what was earned and spent" {
 }
 
 test "the coins open to show each sale and entry, lined up however large they are" {
-  var player = Player([wren, "+1000000 Wreck, Sale of Gutting Knife, -7 Sling"])
+  var player = Player([equipped, "+1000000 Wreck, Sale of Gutting Knife, -7 Sling"])
   screen = player.press("{right.repeat(4)}\t\r{down.repeat(3)}")
   expect screen.contains(`│  +1000000  Treasure "Wreck", level 2`)
   expect screen.contains("│        +1  Sale of Gutting Knife, level 2")
@@ -662,7 +657,7 @@ fn Player.title_after(edit self, keys: Str) -> Text {
 }
 
 test "brackets go from section to section, and the title names each" {
-  var player = Player([wren, "+4 Tip, -1 Toll, -1 Toll"])
+  var player = Player([equipped, "+4 Tip, -1 Toll, -1 Toll"])
   stops: List<(Text, Text)> = [
     ("Treasure: 22 coins", `Treasure "Tip"`),
     ("Sales: 22 coins", "Sale of Gutting Knife"),
