@@ -1,8 +1,33 @@
+// Rulebooks and heroes that tests share.
 import ./hero { Hero }
 import ./pick { Action, Entry, Pick, Sale }
 import ./rulebook { Level, Rulebook }
+import ./rulebook_file
 
 pub const lantern_coast: [u8] = embed "lantern_coast.json"
+
+// Lantern Coast's file, with the first text of each pair replaced by the second.
+pub fn edited_rules(edits: [(Str, Str)]) -> List<u8> {
+  var source = copy lantern_coast
+  for (from, to) in edits {
+    if not source.contains(from) { panic("the rulebook has no {from}") }
+    source = source.replace(from, to)
+  }
+
+  source
+}
+
+pub fn edited_book(edits: [(Str, Str)]) -> Rulebook {
+  rulebook_file.parse(edited_rules(edits)) catch e { panic("it's invalid: {e.reason}") }
+}
+
+// In this copy of the rulebook, the coat grants 5 coins and the Sling needs the knife.
+pub fn house_rules() -> Rulebook {
+  edited_book([
+    (`the odd blade.",`, `the odd blade.", "grants": {"coin": 5},`),
+    (`full of shot.",`, `full of shot.", "needs": [{"has": "Gutting Knife"}],`),
+  ])
+}
 
 // The text is a choice's name, or is like "Sale of Sling", "+10 Wreck" or "-6 Inn".
 pub fn pick_of(book: Rulebook, level: Level, text: Str, serial: Size = 0) -> Pick {

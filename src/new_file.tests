@@ -2,7 +2,7 @@
 import server/scenarios {
   HostProcess, becomes_true, read_file, set_disk_fault, start_command, write_file,
 }
-import ./helpers { lantern_coast }
+import ./helpers { edited_rules }
 import ./keys { down, end, right }
 import ./main
 import ./runs {
@@ -24,10 +24,9 @@ fn finished(keys: Str) -> HostProcess {
 
 // A copy of Lantern Coast, under the same title, with a dearer and better Oilskin Coat.
 fn write_my_rules() {
-  (head, rest) = lantern_coast.utf8_lossy().cut_text(`"name": "Oilskin Coat"`)
-  (coat, tail) = (rest else panic("there's a coat")).cut_text("]}")
-  mine = coat.replace(`"price": 6`, `"price": 20`).replace(`"amount": 1`, `"amount": 3`)
-  write_file("mine.json", "{head}\"name\": \"Oilskin Coat\"{mine}]}{tail else ""}")
+  dearer = (`the odd blade.", "price": 6`, `the odd blade.", "price": 20`)
+  better = (`"kind": "armor", "amount": 1`, `"kind": "armor", "amount": 3`)
+  write_file("mine.json", edited_rules([dearer, better]))
 }
 
 test "q prints the sheet, and then says where the hero is" with scenarios {

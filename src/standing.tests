@@ -1,4 +1,4 @@
-import ./helpers { lantern_coast, pick_of }
+import ./helpers { edited_book, pick_of }
 import ./pick { Outcome }
 import ./rulebook_file
 
@@ -87,7 +87,7 @@ test "once an item is sold, the next largest bonus counts, and its price stays s
 }
 
 test "a sale that earns nothing is still a part of the coins" {
-  book = rulebook_file.parse(lantern_coast.replace(`"price": 3,`, `"price": 1,`))
+  book = edited_book([(`"price": 3,`, `"price": 1,`)])
   history = [verdict(book, 1, "Sling", :paid(1)), verdict(book, 2, "Sale of Sling", :paid(0))]
   standing = Standing { book, level: 2, history }
   expect listed(standing.ledger(:coin)).last() == ("Sale of Sling, level 2", 0, true)

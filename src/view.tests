@@ -1,26 +1,13 @@
-// A Session runs the view with no terminal.
 import random
-import ./helpers { hero_with, lantern_coast, equipped }
+import ./helpers { edited_book, equipped, hero_with, house_rules }
 import ./hero { Hero }
 import ./keys { down, left, page_down, right, up }
 import ./pick { Entry, Pick, Sale }
+import ./player { Player }
 import ./review { is_met, offer, review }
 import ./rulebook { Choice, Currency, Rulebook }
 import ./rulebook_file
 import ./samples { all_rows, random_book, random_hero }
-
-type Player { app: App, session: ui.Session }
-
-fn Player.new(levels: [Str]) -> Player {
-  book = rulebook_file.built_in()
-  Player { app: App.new(book, hero_with(book, levels)), session: ui.Session.new((80, 24)) }
-}
-
-// Types the keys, and returns the text on the screen.
-fn Player.press(edit self, keys: Str) -> Text {
-  @session.send_keys(keys)
-  @session.render((edit provider) => with ui.View = edit provider { show(edit @app) }).text()
-}
 
 test "a hero is built page by page, and ends on the sheet" {
   var player = Player([""])
@@ -63,9 +50,7 @@ test "the details of a marked rank don't disown the ranks that count" {
 
 // The row of Brawler, under this name, for a hero who no longer qualifies for it.
 fn marked_row(name: Str) -> Text {
-  book = rulebook_file.parse(lantern_coast.replace("Brawler", name))
-  app = App.new(book, hero_with(book, ["", name]))
-  var player = Player { app, session: ui.Session.new((80, 24)) }
+  var player = Player(["", name], edited_book([("Brawler", name)]))
   player.press("m").lines().first_where(line => line.contains("[x]")) else "no row"
 }
 
@@ -122,10 +107,8 @@ test "a need isn't ticked by gear that's lower on the page, but is from the next
 
 // The screen with this pick selected, below the header and the tabs. Nothing on it is cut off.
 fn page_with(book: Rulebook, hero: Hero, pick: Pick) -> Text {
-  var player = Player { app: App.new(book, hero), session: ui.Session.new((100, 30)) }
-  while player.app.page != page_of(pick) { player.app.turn_page(1) }
-  player.app.row = player.app.rows().find(pick) else panic("its page offers it")
-  player.press("").lines()[2..].join("\n")
+  var player = Player.with_hero(book, hero, (100, 30))
+  player.select(pick).lines()[2..].join("\n")
 }
 
 fn cut_back(take hero: Hero, level: Level) -> Hero {
@@ -216,7 +199,7 @@ test "every page shows its marks, and each row its price or what's in its way" (
   var rng = random.new(seed)
   book = random_book(edit rng)
   hero = random_hero(edit rng, book)
-  var player = Player { app: App.new(book, hero), session: ui.Session.new((100, 60)) }
+  var player = Player.with_hero(book, hero, (100, 60))
   marks = marked(player.app.verdicts)
   for index, page in pages(hero.level) {
     screen = player.press(if index == 0 { "" } else { right })
@@ -236,23 +219,6 @@ test "each key that takes or drops does so for a tick and for a rank" {
   _ = player.press("{keys}{right}{keys}")
   expect player.app.hero
     == hero_with(player.app.book, ["Wrecker,".repeat(ticks) + "Might,".repeat(ranks)])
-}
-
-// The coins at the hero's level, as "spent + left = earned".
-fn Player.coins(self) -> Text {
-  standing = standing_at(@app.book, @app.verdicts, @app.hero.level)
-  "{standing.spent(:coin)} + {standing.left(:coin)} = {standing.earned(:coin)}"
-}
-
-// Goes to a level's page, or level 1's Gear page, and selects the row with this name.
-fn Player.select(edit self, level: Level, name: Str) {
-  _ = @press(left.repeat(12) + right.repeat(level + 2))
-  @app.row = @app.rows().find_where(pick => pick.name() == name) else panic("there's no {name}")
-}
-
-fn Player.press_on(edit self, level: Level, name: Str, keys: Str) -> Text {
-  @select(level, name)
-  @press(keys)
 }
 
 test "a refusal writes a price and what's left alike, with commas" {
@@ -319,10 +285,6 @@ fn Player.score(self, name: Str) -> Int {
 
 fn Player.sales(self) -> List<Text> {
   @app.rows().filter(pick => pick.action is :sale(_)).map(pick => pick.name())
-}
-
-fn Player.marks(self) -> List<(Int, Text)> {
-  marked(@app.verdicts).map(pick => (Int(pick.level), pick.name()))
 }
 
 // The lines under this heading of the sheet.
@@ -413,18 +375,8 @@ test "a sale is marked with its purchase, and counts again with it" {
   expect player.marks().is_empty() and player.coins() == "25 + 28 = 53"
 }
 
-// In this copy of the rulebook, the coat grants 5 coins and the Sling needs the knife.
-fn with_house_rules(levels: [Str]) -> Player {
-  book = rulebook_file.parse(
-    lantern_coast
-      .replace(`the odd blade.",`, `the odd blade.", "grants": {"coin": 5},`)
-      .replace(`full of shot.",`, `full of shot.", "needs": [{"has": "Gutting Knife"}],`)
-  )
-  Player { app: App.new(book, hero_with(book, levels)), session: ui.Session.new((80, 24)) }
-}
-
 test "an item that grants points can't be sold, and a sold one meets no need" {
-  var player = with_house_rules([equipped, ""])
+  var player = Player([equipped, ""], house_rules())
   _ = player.press_on(2, "Sale of Gutting Knife", " ")
   expect player.sales() == ["Sale of Gutting Knife", "Sale of Sharkskin Jack"]
   expect player.press_on(2, "Sling", " ").contains("Sling needs Gutting Knife.")
@@ -445,7 +397,7 @@ test "sales and entries go with their level, and undo brings them back" {
 // The names on the rows that say "adds nothing", on a level's page or level 1's Gear page.
 fn Player.redundant(edit self, level: Level) -> List<Text> {
   @session.resize((80, 70))
-  screen = @press(left.repeat(12) + right.repeat(level + 2))
+  screen = @turn_to(level)
   shown = screen.lines()[3..].filter(line => not is_heading(line))
   var names = List<Text>()
   for at, pick in @app.rows() {
@@ -485,7 +437,7 @@ test "an item on offer adds nothing only if each of its bonuses is matched" {
 }
 
 test "an item that grants points never says that it adds nothing" {
-  var player = with_house_rules([each(equipped, "Wrecker, Sharkskin Jack"), ""])
+  var player = Player([each(equipped, "Wrecker, Sharkskin Jack"), ""], house_rules())
   expect player.redundant(1).is_empty() and player.redundant(2).is_empty()
 }
 
@@ -493,7 +445,7 @@ test "for any rulebook, just the rows that add nothing say so" (seed: u64) {
   var rng = random.new(seed)
   book = random_book(edit rng)
   hero = random_hero(edit rng, book)
-  var player = Player { app: App.new(book, hero), session: ui.Session.new((80, 24)) }
+  var player = Player.with_hero(book, hero)
   verdicts = review(book, hero)
   for level in 1..=hero.level {
     found = player.redundant(level)
@@ -775,12 +727,9 @@ test "the hints suit what has the focus" {
 }
 
 // Lantern Coast with 5,000 coins at level 1, and this item first in its gear.
-fn with_item(name: Str) -> Player {
+fn book_with_item(name: Str) -> Rulebook {
   item = "\{\"name\": \"{name}\", \"about\": \"Heavy.\", \"price\": 150},"
-  source =
-    lantern_coast.replace(`"coin": 30`, `"coin": 5000`).replace(`"gear": [`, "\"gear\": [{item}")
-  app = App.new(rulebook_file.parse(source), Hero.new())
-  Player { app, session: ui.Session.new((80, 24)) }
+  edited_book([(`"coin": 30`, `"coin": 5000`), (`"gear": [`, "\"gear\": [{item}")])
 }
 
 test "a long name is cut, and its price and what its sale earns aren't" {
@@ -788,7 +737,7 @@ test "a long name is cut, and its price and what its sale earns aren't" {
     "Masterwork Crossbow of the Drowned Admirals",
     "Enchanted Masterwork Crossbow of the Drowned Admiral",
   )
-  var player = with_item(name)
+  var player = Player([""], book_with_item(name))
   gear = player.press(right.repeat(3)).lines()
   expect gear[3].starts_with("│ [ ] {name[..36]}… 150 coins┃")
   expect gear[4].starts_with("│ [ ] Gutting Knife    3 coins ")
@@ -825,9 +774,7 @@ fn Player.expect_price(edit self, pick: Pick) {
     else => return
   }
 
-  while @app.page != page_of(pick) { @app.turn_page(1) }
-  @app.row = @app.rows().find(pick) else panic("its page offers it")
-  rows = @press("").lines()[3..].map(line => line.cut_text("││").0.replace("┃", ""))
+  rows = @select(pick).lines()[3..].map(line => line.cut_text("││").0.replace("┃", ""))
   expect rows.any(row => {
     (start, some(rest)) = row.cut_text(" {price}") else return false
     shown = start.words().first_where(word => word.starts_with("N")) else return false
@@ -851,6 +798,6 @@ test "at 80 by 24 or larger, every price is whole, whatever the name and the amo
   first_level: Text = if purse >= price and rng.below(2) == 0 { "{name}A, {name}G" } else { "" }
   hero = hero_with(book, [first_level, ""])
   size = (80 + rng.below(2) * rng.below(30), 24 + rng.below(2) * rng.below(10))
-  var player = Player { app: App.new(book, hero), session: ui.Session.new(size) }
+  var player = Player.with_hero(book, hero, size)
   for pick in all_rows(book, hero) { player.expect_price(pick) }
 }
