@@ -1,7 +1,7 @@
 // What a page's rows and details say.
 import random
 import ./app { marked }
-import ./helpers { equipped, hero_with, house_rules }
+import ./helpers { edited_book, equipped, hero_with, house_rules }
 import ./hero { Hero }
 import ./keys { down, right }
 import ./page { pages }
@@ -94,6 +94,16 @@ test "a page's points, ranks and limits are those of its own level" {
   expect screen.contains("Rank 1, of at most 3 at this level")
   expect player.press(right.repeat(3)).contains("Level 2, Abilities: 7 ability points left")
   expect player.press(right.repeat(2)).contains("Rank 3, of at most 4 at this level")
+}
+
+test "up to five ranks have a pip each, and more are counted" {
+  book = edited_book([
+    (`"ability_prices": [1, 1, 2, 3, 4]`, `"ability_prices": [1, 1, 1, 1, 1, 1, 1]`),
+    (`"coin": 30}, "max_rank": 3`, `"coin": 30}, "max_rank": 7`),
+  ])
+  var player = Player([""], book)
+  expect player.press("{right}+++++").contains("+5 Might ●●●●● ")
+  expect player.press("+").contains("+6 Might ●×6 ")
 }
 
 test "every page shows its marks, and each row its price or what's in its way" (seed: u64) {

@@ -1,8 +1,9 @@
 // Help, the hero's name, removing a level, and typing treasure or an expense.
-import ./helpers { equipped }
+import ./helpers { equipped, hero_with }
 import ./keys { right }
 import ./pick { Entry }
 import ./player { Player }
+import ./rulebook_file
 
 test "help opens and closes" {
   var player = Player([""])
@@ -18,6 +19,17 @@ test "the hero is named in a dialog, where other keys are only letters" {
   var player = Player(["Wrecker"])
   expect player.press("n quill Måne \r").contains("quill Måne, level 1 Wrecker")
   expect player.press("n\x15\r").contains("A nameless hero")
+}
+
+test "Esc leaves the name as it was, and forgets what was typed" {
+  book = rulebook_file.built_in()
+  var hero = hero_with(book, ["Wrecker"])
+  hero.name = "Wren"
+  var player = Player.with_hero(book, hero)
+  expect player.press("nKit").contains("WrenKit")
+  expect player.press("\x1b").lines()[0].contains("Wren, level 1 Wrecker")
+  expect player.press("u").contains("There's nothing to undo.")
+  expect not player.press("n").contains("Kit") and player.app.typed_name == "Wren"
 }
 
 test "a level is removed only after y, and the first never is" {

@@ -1,8 +1,8 @@
 // The command line, and the files that it names.
-import server/scenarios { read_file, run_command, start_command, write_file }
+import server/scenarios { CommandResult, read_file, run_command, start_command, write_file }
 import ./helpers { lantern_coast }
 import ./keys { right }
-import ./runs { press, wren_json }
+import ./runs { folder, press, wren_json }
 
 test "--help says what quitting does" with scenarios {
   scenarios.run(main, autostart: false, () => {
@@ -16,6 +16,21 @@ test "it says so if there's no terminal, or nothing to print" with scenarios {
     expect result.exit_code == 1 and result.stderr.contains("can't use the terminal")
     expect run_command("wren.json --print").exit_code == 1
     expect run_command("--print").exit_code == 2
+  })
+}
+
+test "--print says which file is missing, and prints and makes nothing" with scenarios {
+  (arguments, message) = each(
+    ("none.json --print", "hero: there's no hero in that file yet\n"),
+    (
+      "wren.json --print --rules none.json",
+      "hero: can't read the rulebook: \"none.json\": no such file or folder\n",
+    ),
+  )
+  scenarios.run(main, autostart: false, () => {
+    write_file("wren.json", wren_json)
+    expect run_command(arguments) == CommandResult { exit_code: 1, stderr: message }
+    expect folder() == ["wren.json"]
   })
 }
 

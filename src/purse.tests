@@ -54,6 +54,18 @@ test "a sold item can be bought again, and sold again" {
   expect player.press("m").contains("A repeat doesn't count")
 }
 
+test "a second sale of one item at one level is marked as a repeat, and earns nothing" {
+  var player = Player(["Wrecker, Sling", "Sale of Sling, Sale of Sling"])
+  twice = player.press("m")
+  expect twice.contains("[x] Sling            ! already sold ")
+  expect twice.contains("A repeat doesn't count: it is already taken. ")
+  expect twice.contains("Sales: 43 coins left")
+
+  once = player.press("-")
+  expect once.contains("[x] Sling            +1 coin ") and player.marks().is_empty()
+  expect once.contains("Sales: 43 coins left")
+}
+
 test "a sale marks the choices at its level that needed the item, and a later sale of it" {
   var player = Player([equipped, "Brawler", "Whalebone Belt", "Breaker", ""])
   _ = player.press_on(5, "Sale of Whalebone Belt", " ")
@@ -117,6 +129,13 @@ test "only the keys that drop do anything to an entry" {
   var player = Player(["+10 Wreck"])
   _ = player.press("{right.repeat(3)}{keys}")
   expect player.app.hero == hero_with(player.app.book, [rest])
+}
+
+test "Space on an entry says how to remove it" {
+  var player = Player(["Wrecker"])
+  screen = player.press("{right.repeat(3)}t10\rWreck\r ")
+  expect screen.lines().last()?.trim() == "This is already recorded. Press - to remove it."
+  expect screen.contains("40 coins left")
 }
 
 test "a marked sale and a marked expense show wherever other marks do" {

@@ -3,6 +3,7 @@ import random
 import ./helpers { equipped, hero_with }
 import ./keys { down, left, page_down, right }
 import ./player { Player }
+import ./rulebook_file
 
 const some_keys = [
   down,
@@ -51,6 +52,16 @@ test "each new level adds a page, up to the rulebook's last" {
   last = player.press("lllllll")
   expect last.contains("L2  L3  L4  L5  L6  L7  L8  Sheet")
   expect last.contains("Lantern Coast ends at level 8.")
+}
+
+test "tabs that don't all fit scroll, to keep the current one in view" {
+  var book = rulebook_file.built_in()
+  book.levels = List.filled(30, book.levels[0])
+  var player = Player([""], book)
+  tabs = player.press("l".repeat(29)).lines()[1]
+  expect tabs.contains("L30") and not tabs.contains("Background")
+  expect player.press(right).lines()[1].trim().ends_with("L30  Sheet")
+  expect player.press(left.repeat(33)).lines()[1].trim().starts_with("Background")
 }
 
 test "each key that takes or drops does so for a tick and for a rank" {
