@@ -116,7 +116,7 @@ pub fn App.take_selected(edit self) {
   }
 
   if offer(@book, @verdicts, pick) is :marked(problem) {
-    @notice = :warning("{pick.name()} {wording.problem(problem, pick)}.")
+    @notice = :warning("{pick.name()} {wording.problem(problem)}.")
     return
   }
 
@@ -218,7 +218,7 @@ pub fn App.accept_entry(edit self, kind: EntryKind, coins: Coins) {
   }
 
   if offer(@book, @verdicts, pick) is :marked(problem) {
-    @notice = :warning("That expense {wording.problem(problem, pick)}.")
+    @notice = :warning("That expense {wording.problem(problem)}.")
     return
   }
 

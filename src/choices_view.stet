@@ -117,7 +117,7 @@ fn status_of(
 ) -> Status {
   if mark_on(verdicts, pick) is some(problem) {
     return Status {
-      words: "! {brief(problem, pick)}{wording.had(problem)}",
+      words: "! {brief(problem)}{wording.had(problem)}",
       style: styles.bad,
       is_vital: true,
     }
@@ -134,7 +134,7 @@ fn status_of(
     :choice(_) => match offer(book, verdicts, pick) {
       :paid(price) => Status { words: pick.currency().quantity(price), style, is_vital: true }
       :marked(problem) => Status {
-        words: brief(problem, pick),
+        words: brief(problem),
         style: if is_taken { style } else { styles.muted },
         is_vital: problem is :cannot_afford(_, _, _),
       }
@@ -156,15 +156,11 @@ fn pips(rank: Size) -> Text {
   if rank <= 5 { "●".repeat(rank) } else { "●×{rank}" }
 }
 
-fn brief(problem: Problem, pick: Pick) -> Text {
+fn brief(problem: Problem) -> Text {
   match problem {
-    :no_more_ranks => if pick.has_ranks() {
-      "top rank"
-    } else if pick.action is :sale(_) {
-      "already sold"
-    } else {
-      "already yours"
-    }
+    :top_rank => "top rank"
+    :already_taken => "already yours"
+    :already_sold => "already sold"
     :above_max_rank(most) => "rank limit {most}"
     :unmet(need, _) => "needs {wording.need(need)}"
     :cannot_afford(_, price, left) => "costs {price}, have {left}"
@@ -186,8 +182,8 @@ fn details(book: Rulebook, verdicts: [Verdict], pick: Pick) {
   }
 
   if mark_on(verdicts, pick) is some(problem) {
-    opening = wording.marked_part(problem, pick).map(part => "{part} doesn't") else "Doesn't"
-    reason = wording.problem(problem, pick) + wording.had(problem)
+    wording.Mark { part, reason } = wording.mark(problem, pick)
+    opening = part.map(words => "{words} doesn't") else "Doesn't"
     ui.text("{opening} count: it {reason}.", style: styles.bad)
   }
 }

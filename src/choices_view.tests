@@ -50,8 +50,8 @@ fn expect_choice_row(line: Str, app: App, pick: Pick, choice: Choice) {
     :marked(:cannot_afford(_, price, most)) => expect line.contains(" costs {price}, have {most} ")
     :marked(:unmet(need, _)) => expect line.contains(" needs {wording.need(need)} ")
     :marked(:above_max_rank(most)) => expect line.contains(" rank limit {most} ")
-    :marked(:not_owned) => panic("only a sale needs an item")
-    :marked(:no_more_ranks) =>
+    :marked(:not_owned | :already_sold) => panic("only a sale needs an item")
+    :marked(:top_rank | :already_taken) =>
       expect line.contains(if section.has_ranks { "top rank" } else { "already yours" })
   }
 }

@@ -77,7 +77,9 @@ pub fn Pick.has_tick(self) -> Bool { not @has_ranks() and not @is_entry() }
 
 // Why a pick isn't legal.
 pub type Problem =
-  | no_more_ranks
+  | top_rank       // An ability or a skill has no further rank.
+  | already_taken  // The hero has this choice, which has no ranks.
+  | already_sold   // The item was sold earlier at this level.
   | above_max_rank(Amount)
   | unmet(need: Need, had: Int?)  // `had` is the hero's score, if that's what was needed.
   | cannot_afford(currency: Currency, price: Amount, left: Int)

@@ -26,7 +26,8 @@ spec fn is_legal(standing: Standing, choice: Choice) -> Bool {
 spec fn is_true_of(problem: Problem, standing: Standing, choice: Choice) -> Bool {
   rank = standing.rank(choice.name)
   match problem {
-    :no_more_ranks => rank >= choice.prices.size
+    :top_rank => choice.section.has_ranks and rank >= choice.prices.size
+    :already_taken => not choice.section.has_ranks and rank >= choice.prices.size
     :above_max_rank(most) => choice.section.has_ranks
       and most == standing.book.levels[standing.level - 1].max_rank
       and rank >= most
@@ -37,7 +38,7 @@ spec fn is_true_of(problem: Problem, standing: Standing, choice: Choice) -> Bool
       and choice.prices.get(rank) == price
       and left == balance(standing.book, standing.level, standing.history, currency)
       and left < price
-    :not_owned => false
+    :already_sold | :not_owned => false
   }
 }
 
@@ -48,7 +49,9 @@ fn judge_choice(standing: Standing, choice: Choice) -> Outcome {
   claim if result is :marked(problem) { is_true_of(problem, standing, choice) }
 
   rank = standing.rank(choice.name)
-  price = choice.prices.get(rank) else return :marked(:no_more_ranks)
+  price = choice.prices.get(rank)
+    else return :marked(if choice.section.has_ranks { :top_rank } else { :already_taken })
+
   max_rank = standing.book.levels[standing.level - 1].max_rank
   if choice.section.has_ranks and rank >= max_rank { return :marked(:above_max_rank(max_rank)) }
   if choice.needs.first_where(need => not is_met(need, standing)) is some(need) {
@@ -68,7 +71,7 @@ fn judge_sale(standing: Standing, item: Frozen<Choice>) -> Outcome {
   claim match result {
     :paid(price) => price == 0
     :marked(problem) => problem is :not_owned
-      or (problem is :no_more_ranks and any verdict in standing.history {
+      or (problem is :already_sold and any verdict in standing.history {
         verdict.pick.level == standing.level and verdict.sells(item.name)
       })
   }
@@ -77,7 +80,7 @@ fn judge_sale(standing: Standing, item: Frozen<Choice>) -> Outcome {
   is_repeat = standing.history.any(
     verdict => verdict.pick.level == standing.level and verdict.sells(item.name)
   )
-  :marked(if is_repeat { :no_more_ranks } else { :not_owned })
+  :marked(if is_repeat { :already_sold } else { :not_owned })
 }
 
 fn judge_expense(standing: Standing, coins: Coins) -> Outcome {

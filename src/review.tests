@@ -56,7 +56,7 @@ test "a mark spreads to the picks that depend on it" {
 
 test "ranks are limited by level, and a talent is taken once" {
   expect marks(["Wits, Wits, Wits", "", "Wits", "Wits"]) == [(3, "Wits", :above_max_rank(3))]
-  expect marks(["", "Sea Legs", "Sea Legs"]) == [(3, "Sea Legs", :no_more_ranks)]
+  expect marks(["", "Sea Legs", "Sea Legs"]) == [(3, "Sea Legs", :already_taken)]
   expect marks(["", "Whalebone Belt"]) == [(2, "Whalebone Belt", :unmet(:level(3), none))]
 }
 
@@ -122,6 +122,6 @@ test "a sold item meets no need from the level of its sale, but earlier choices 
 test "each purchase is sold once, and not before the next level" {
   expect marks(["Sling", "Sale of Sling, Sling", "Sale of Sling"]).is_empty()
   expect marks(["Sling", "Sale of Sling", "Sale of Sling"]) == [(3, "Sale of Sling", :not_owned)]
-  expect marks(["Sling", "Sale of Sling, Sale of Sling"]) == [(2, "Sale of Sling", :no_more_ranks)]
+  expect marks(["Sling", "Sale of Sling, Sale of Sling"]) == [(2, "Sale of Sling", :already_sold)]
   expect marks(["", "Sling, Sale of Sling"]) == [(2, "Sale of Sling", :not_owned)]
 }

@@ -69,8 +69,8 @@ fn Sheet.warnings(edit self, book: Rulebook, hero: Hero, verdicts: [Verdict]) {
   paid = Set.of(entries.map(verdict => (verdict.pick.level, verdict.pick.name())))
   for Verdict { pick, outcome } in verdicts {
     if outcome is :marked(problem) {
-      reason = wording.problem(problem, pick) + wording.had(problem)
-      var prefix = wording.marked_part(problem, pick).map(part => "{part} of ") else ""
+      wording.Mark { part, reason } = wording.mark(problem, pick)
+      var prefix = part.map(words => "{words} of ") else ""
       if paid.has((pick.level, pick.name())) { prefix = "One " }
       @paragraph("  ! ", "Level {pick.level}: {prefix}{pick.name()} doesn't count. It {reason}.")
     }

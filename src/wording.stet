@@ -20,9 +20,10 @@ pub fn need(wanted: Need) -> Text {
   }
 }
 
-pub fn problem(found: Problem, pick: Pick) -> Text {
+pub fn problem(found: Problem) -> Text {
   match found {
-    :no_more_ranks => if pick.has_ranks() { "has no more ranks" } else { "is already taken" }
+    :top_rank => "has no more ranks"
+    :already_taken | :already_sold => "is already taken"
     :above_max_rank(most) => "stops at rank {most} at this level"
     :unmet(wanted, _) => "needs {need(wanted)}"
     :cannot_afford(currency, price, left) => {
@@ -37,10 +38,16 @@ pub fn had(found: Problem) -> Text {
   if found is :unmet(_, some(score)) { ", had {score}" } else { "" }
 }
 
-// What's marked, if it's only a part of the choice, and the rest may still count.
-pub fn marked_part(found: Problem, pick: Pick) -> Text? {
-  if pick.has_ranks() { return "A rank" }
-  if found is :no_more_ranks { "A repeat" } else { none }
+// The words that explain a mark.
+pub data Mark {
+  part: Text?,   // What's marked, if it's only a part of the choice, and the rest may still count.
+  reason: Text,  // This follows "it".
+}
+
+pub fn mark(found: Problem, pick: Pick) -> Mark {
+  reason = problem(found) + had(found)
+  if found is :already_taken | :already_sold { return Mark { part: "A repeat", reason } }
+  Mark { part: if pick.has_ranks() { "A rank" } else { none }, reason }
 }
 
 // Lists a choice's bonuses and the points that it grants.
