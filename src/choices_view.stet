@@ -6,7 +6,7 @@ import ./app { App }
 import ./page { section_starts }
 import ./pick { Pick, Problem, Sale, Verdict }
 import ./review { is_met, offer, standing_at, standing_before }
-import ./rulebook { Choice, Rulebook }
+import ./rulebook { Choice }
 import ./standing { Standing }
 import ./styles
 import ./wording
@@ -14,16 +14,16 @@ import ./wording
 // The room that a row gives to its box and its name, so that the words after them line up.
 const start_width = 20
 
-pub fn show(edit app: App, verdicts: [Verdict]) {
+pub fn show(edit app: App) {
   rows = app.rows()
   starts = section_starts(rows)
   has_headings = app.page is :later_level(_) or starts.size > 1
-  ui.panel(title(app, verdicts), width: :fill, padding: (1, 0), () => ui.with_size((_, height) => {
+  ui.panel(title(app), width: :fill, padding: (1, 0), () => ui.with_size((_, height) => {
     app.row = ui.list("choices", rows.size, app.row, index => {
       pick = rows[index]
       if has_headings and starts.has(index) { ui.label(pick.section_title(), style: styles.accent) }
       ui.with_size(height: :fixed(1), (columns, _) => {
-        ui.styled_text(row(app.book, verdicts, pick, columns), wraps: false)
+        ui.styled_text(row(app, pick, columns), wraps: false)
       })
     })
 
@@ -31,7 +31,7 @@ pub fn show(edit app: App, verdicts: [Verdict]) {
 
     // Long details leave room for the separator, the selected row and its heading.
     ui.column(height: :at_most(max(height - 3, 0)), () => {
-      if app.selected() is some(pick) { details(app.book, verdicts, pick) }
+      if app.selected() is some(pick) { details(app, pick) }
     })
 
     if ui.is_pressed(:enter) or ui.is_pressed(:char(' ')) { app.toggle_selected() }
@@ -40,11 +40,11 @@ pub fn show(edit app: App, verdicts: [Verdict]) {
   }))
 }
 
-fn title(app: App, verdicts: [Verdict]) -> Text {
+fn title(app: App) -> Text {
   pick = app.selected() else return app.page.title()
   if pick.is_background() { return "Where do you come from?" }
   currency = pick.currency()
-  left = standing_at(app.book, verdicts, pick.level).left(currency)
+  left = standing_at(app.book, app.verdicts, pick.level).left(currency)
   (page, section) = (app.page.title(), pick.section_title())
   place = if page == section { page } else { "{page}, {section}" }
   "{place}: {currency.quantity(left)} left"
@@ -60,13 +60,13 @@ fn mark_on(verdicts: [Verdict], pick: Pick) -> Problem? {
 }
 
 // A row's box and name, and any pips that follow them.
-fn label_of(book: Rulebook, verdicts: [Verdict], pick: Pick) -> (Text, Text) {
-  taken = verdicts.count(verdict => verdict.pick == pick)
+fn label_of(app: App, pick: Pick) -> (Text, Text) {
+  taken = app.verdicts.count(verdict => verdict.pick == pick)
   tick: Str = if taken > 0 { "[x]" } else { "[ ]" }
   match pick.action {
     :choice(choice) if choice.section.has_ranks => {
       box: Text = if taken > 0 { "+{taken}" } else { "" }
-      rank = standing_before(book, verdicts, pick).rank(choice.name)
+      rank = standing_before(app.book, app.verdicts, pick).rank(choice.name)
       ("{box.pad_start(3)} {choice.name}", " {pips(rank)}")
     }
     :choice(choice) => ("{tick} {choice.name}", "")
@@ -75,11 +75,11 @@ fn label_of(book: Rulebook, verdicts: [Verdict], pick: Pick) -> (Text, Text) {
   }
 }
 
-fn row(book: Rulebook, verdicts: [Verdict], pick: Pick, columns: Int) -> List<Run> {
-  (label, rank) = label_of(book, verdicts, pick)
-  is_redundant = adds_nothing(book, verdicts, pick)
+fn row(app: App, pick: Pick, columns: Int) -> List<Run> {
+  (label, rank) = label_of(app, pick)
+  is_redundant = adds_nothing(app, pick)
   beside_label = columns - 1 - unicode.display_width(label + rank)
-  Status { words, style, is_vital } = status_of(book, verdicts, pick, beside_label, is_redundant)
+  Status { words, style, is_vital } = status_of(app, pick, beside_label, is_redundant)
   status = if is_redundant { "{words}, adds nothing" } else { words }
 
   // The padding gives way to a long status, and a long name to one that mustn't be missed.
@@ -96,26 +96,20 @@ fn row(book: Rulebook, verdicts: [Verdict], pick: Pick, columns: Int) -> List<Ru
 }
 
 // This is said of an item that's owned at the end of the level, or can be bought on this row.
-fn adds_nothing(book: Rulebook, verdicts: [Verdict], pick: Pick) -> Bool {
+fn adds_nothing(app: App, pick: Pick) -> Bool {
   :choice(item) | :sale(Sale { item }) = pick.action else return false
-  standing = standing_at(book, verdicts, pick.level)
+  standing = standing_at(app.book, app.verdicts, pick.level)
   if not standing.makes_redundant(item) { return false }
   standing.rank(item.name) > 0
-    or (pick.action is :choice(_) and offer(book, verdicts, pick) is :paid(_))
+    or (pick.action is :choice(_) and offer(app.book, app.verdicts, pick) is :paid(_))
 }
 
 // A few words on a pick's price or on what stands in its way, and the style of its row. The words
 // are vital if they're a mark or have an amount to pay or earn.
 data Status { words: Text, style: Style, is_vital: Bool = false }
 
-fn status_of(
-  book: Rulebook,
-  verdicts: [Verdict],
-  pick: Pick,
-  room: Int,
-  is_redundant: Bool,
-) -> Status {
-  if mark_on(verdicts, pick) is some(problem) {
+fn status_of(app: App, pick: Pick, room: Int, is_redundant: Bool) -> Status {
+  if mark_on(app.verdicts, pick) is some(problem) {
     return Status {
       words: "! {brief(problem)}{wording.had(problem)}",
       style: styles.bad,
@@ -123,7 +117,7 @@ fn status_of(
     }
   }
 
-  is_taken = verdicts.any(verdict => verdict.pick == pick)
+  is_taken = app.verdicts.any(verdict => verdict.pick == pick)
   style = if is_taken { styles.good } else { styles.plain }
   match pick.action {
     :choice(_) if is_taken and is_redundant => Status { words: "yours", style }
@@ -131,7 +125,7 @@ fn status_of(
       words: gifts(choice, room),
       style,
     }
-    :choice(_) => match offer(book, verdicts, pick) {
+    :choice(_) => match offer(app.book, app.verdicts, pick) {
       :paid(price) => Status { words: pick.currency().quantity(price), style, is_vital: true }
       :marked(problem) => Status {
         words: brief(problem),
@@ -168,9 +162,9 @@ fn brief(problem: Problem) -> Text {
   }
 }
 
-fn details(book: Rulebook, verdicts: [Verdict], pick: Pick) {
+fn details(app: App, pick: Pick) {
   match pick.action {
-    :choice(choice) => choice_details(standing_before(book, verdicts, pick), choice)
+    :choice(choice) => choice_details(standing_before(app.book, app.verdicts, pick), choice)
     :sale(Sale { item }) => {
       ui.label("Sells for half of its price of {item.prices[0]}.", style: Style { italic: true })
       ui.text(wording.effects(item).join(", "))
@@ -181,7 +175,7 @@ fn details(book: Rulebook, verdicts: [Verdict], pick: Pick) {
     }
   }
 
-  if mark_on(verdicts, pick) is some(problem) {
+  if mark_on(app.verdicts, pick) is some(problem) {
     wording.Mark { part, reason } = wording.mark(problem, pick)
     opening = part.map(words => "{words} doesn't") else "Doesn't"
     ui.text("{opening} count: it {reason}.", style: styles.bad)

@@ -7,7 +7,7 @@ import ./keys { down, right }
 import ./page { pages }
 import ./player { Player }
 import ./review { review }
-import ./rulebook { Currency, Level }
+import ./rulebook { Currency, Level, Rulebook }
 import ./samples { all_rows, random_book, random_hero }
 
 fn is_heading(line: Str) -> Bool {

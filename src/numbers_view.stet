@@ -4,7 +4,8 @@ import extra/term_ui as ui
 import extra/tui { Style }
 import ./app { App }
 import ./number { Number, Part }
-import ./rulebook { Currency }
+import ./review { standing_at }
+import ./rulebook { Currency, Level }
 import ./standing { Standing }
 import ./styles
 import ./wording
@@ -35,7 +36,8 @@ fn figure(standing: Standing, row: Size) -> Figure {
   Figure { name: stat.name, about: stat.about, number: standing.number(stat), style }
 }
 
-pub fn show(edit app: App, standing: Standing) {
+pub fn show(edit app: App, level: Level) {
+  standing = standing_at(app.book, app.verdicts, level)
   ui.panel("At level {standing.level}", width: :fixed(24), padding: (1, 0), () => {
     app.number_row = ui.list("numbers", figure_count(standing), app.number_row, row => {
       shown = figure(standing, row)
@@ -49,7 +51,8 @@ pub fn show(edit app: App, standing: Standing) {
   })
 }
 
-pub fn parts_dialog(edit app: App, standing: Standing) {
+pub fn parts_dialog(edit app: App, level: Level) {
+  standing = standing_at(app.book, app.verdicts, level)
   opened = figure(standing, app.number_row)
   parts = opened.number.parts
   width = max(parts.map(part => wording.signed(part.amount).size).max() else 0, 6)

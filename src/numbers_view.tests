@@ -2,8 +2,6 @@
 import ./helpers { equipped }
 import ./keys { down, page_down, right, up }
 import ./player { Player }
-import ./review { standing_at }
-import ./rulebook { Level }
 
 // This hero spends every skill point, so by level 8 they have 22 parts.
 const scholar: List<Text> = [

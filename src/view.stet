@@ -6,8 +6,7 @@ import ./choices_view
 import ./dialogs
 import ./numbers_view
 import ./page { Page, page_of, pages }
-import ./pick { EntryKind, Verdict }
-import ./review { standing_at }
+import ./pick { EntryKind }
 import ./rulebook { Level }
 import ./sheet { sheet }
 import ./styles
@@ -20,15 +19,9 @@ pub fn show(edit app: App) {
     false
   })
 
-  verdicts = copy app.verdicts
-  header(app, verdicts)
-  page_tabs(app, verdicts)
-  if app.page.level() is some(level) {
-    level_page(edit app, verdicts, level)
-  } else {
-    sheet_page(app)
-  }
-
+  header(app)
+  page_tabs(app)
+  if app.page.level() is some(level) { level_page(edit app, level) } else { sheet_page(app) }
   status_line(app)
 
   if ui.is_pressed(:left) { app.turn_page(-1) }
@@ -67,21 +60,21 @@ pub fn show(edit app: App) {
   }
 }
 
-fn header(app: App, verdicts: [Verdict]) {
+fn header(app: App) {
   ui.row(gap: 2, padding: (1, 0), () => {
     ui.label(
       "{wording.name(app.hero)}, {wording.career(app.hero)}",
       style: styles.strong,
       width: :fill,
     )
-    marks = marked(verdicts).size
+    marks = marked(app.verdicts).size
     if marks > 0 { ui.label("! {marks} marked (m)", style: styles.bad) }
     ui.label(app.book.title, style: styles.accent)
   })
 }
 
-fn page_tabs(app: App, verdicts: [Verdict]) {
-  marked_pages = marked(verdicts).filter_map(page_of)
+fn page_tabs(app: App) {
+  marked_pages = marked(app.verdicts).filter_map(page_of)
   var runs = List<Run>(), width = 0, current_end = 0
   for page in pages(app.hero.level) {
     has_mark = marked_pages.has(page)
@@ -102,15 +95,13 @@ fn short_title(page: Page) -> Text {
   if page is :later_level(level) { "L{level}" } else { page.title() }
 }
 
-fn level_page(edit app: App, verdicts: [Verdict], level: Level) {
-  book = copy app.book
-  standing = standing_at(book, verdicts, level)
+fn level_page(edit app: App, level: Level) {
   ui.row(height: :fill, () => {
-    choices_view.show(edit app, verdicts)
-    numbers_view.show(edit app, standing)
+    choices_view.show(edit app)
+    numbers_view.show(edit app, level)
   })
 
-  if app.dialog is some(:parts) { numbers_view.parts_dialog(edit app, standing) }
+  if app.dialog is some(:parts) { numbers_view.parts_dialog(edit app, level) }
 }
 
 fn sheet_page(app: App) {
