@@ -11,8 +11,9 @@ import ./standing { Standing }
 import ./styles
 import ./wording
 
-// The room that a row gives to its box and its name, so that the words after them line up.
-const start_width = 20
+// A label is padded to this width, so that the remarks line up, unless its remark needs the
+// padding. It's never cut to less.
+const label_width = 20
 
 pub fn show(edit app: App) {
   rows = app.rows()
@@ -59,40 +60,92 @@ fn mark_on(verdicts: [Verdict], pick: Pick) -> Problem? {
   none
 }
 
-// A row's box and name, and any pips that follow them.
-fn label_of(app: App, pick: Pick) -> (Text, Text) {
+// The start of a row. Its box and name may be cut, but not the pips that follow them.
+data Label { name: Text, pips: Text = "" }
+
+// The words after a label. Each case says what gives way if there's no room for both.
+type Remark =
+  | vital(Text)            // The name is cut, since a mark or an amount mustn't be missed.
+  | minor(Text)            // These words are cut.
+  | gifts(Frozen<Choice>)  // The list of what the choice gives loses its units, and is then cut.
+
+fn row(app: App, pick: Pick, columns: Int) -> List<Run> {
+  (usual, style) = remark_on(app, pick)
+  remark = if adds_nothing(app, pick) { with_adds_nothing(usual) } else { usual }
+  (start, words) = fit(label_of(app, pick), remark, columns)
+  padded_width = room_beside(words, columns).clamp(0, label_width)
+  [
+    Run { text: "{unicode.pad_end(start, padded_width)} ", style },
+    Run { text: words, style: if style == styles.bad { style } else { styles.muted } },
+  ]
+}
+
+// The columns that are left for one half of a row, after the other half and a space.
+fn room_beside(half: Str, columns: Int) -> Int { columns - 1 - unicode.display_width(half) }
+
+// Returns the two halves of a row. What's still too long is cut off as it's drawn.
+fn fit(label: Label, remark: Remark, columns: Int) -> (Text, Text) {
+  whole = label.name + label.pips
+  match remark {
+    :vital(words) => (label.cut_to(max(room_beside(words, columns), label_width)), words)
+    :minor(words) => (whole, words)
+    :gifts(choice) => (whole, gifts(choice, room_beside(whole, columns)))
+  }
+}
+
+fn Label.cut_to(self, width: Int) -> Text {
+  unicode.truncate(@name, width - unicode.display_width(@pips)) + @pips
+}
+
+// What the choice gives, in fewer words if they don't all fit in this width.
+fn gifts(choice: Choice, width: Int) -> Text {
+  listed = wording.effects(choice, shows_kinds: false).join(", ")
+  if unicode.display_width(listed) <= width { return listed }
+  wording.effects(choice, shows_kinds: false, shows_units: false).join(", ")
+}
+
+fn label_of(app: App, pick: Pick) -> Label {
   taken = app.verdicts.count(verdict => verdict.pick == pick)
   tick: Str = if taken > 0 { "[x]" } else { "[ ]" }
   match pick.action {
     :choice(choice) if choice.section.has_ranks => {
       box: Text = if taken > 0 { "+{taken}" } else { "" }
       rank = standing_before(app.book, app.verdicts, pick).rank(choice.name)
-      ("{box.pad_start(3)} {choice.name}", " {pips(rank)}")
+      Label { name: "{box.pad_start(3)} {choice.name}", pips: " {pips(rank)}" }
     }
-    :choice(choice) => ("{tick} {choice.name}", "")
-    :sale(Sale { item }) => ("{tick} {item.name}", "")
-    :treasure(entry) | :expense(entry) => ("    {entry.note}", "")
+    :choice(item) | :sale(Sale { item }) => Label { name: "{tick} {item.name}" }
+    :treasure(entry) | :expense(entry) => Label { name: "    {entry.note}" }
   }
 }
 
-fn row(app: App, pick: Pick, columns: Int) -> List<Run> {
-  (label, rank) = label_of(app, pick)
-  is_redundant = adds_nothing(app, pick)
-  beside_label = columns - 1 - unicode.display_width(label + rank)
-  Status { words, style, is_vital } = status_of(app, pick, beside_label, is_redundant)
-  status = if is_redundant { "{words}, adds nothing" } else { words }
+fn pips(rank: Size) -> Text {
+  if rank <= 5 { "●".repeat(rank) } else { "●×{rank}" }
+}
 
-  // The padding gives way to a long status, and a long name to one that mustn't be missed.
-  room = columns - 1 - unicode.display_width(status)
-  var start = label + rank
-  if is_vital or is_redundant {
-    start = unicode.truncate(label, max(room, start_width) - unicode.display_width(rank)) + rank
+// A few words on a pick's price, its gifts or what stands in its way, and the style of its row.
+fn remark_on(app: App, pick: Pick) -> (Remark, Style) {
+  if mark_on(app.verdicts, pick) is some(problem) {
+    return (:vital("! {brief(problem)}{wording.had(problem)}"), styles.bad)
   }
 
-  [
-    Run { text: "{unicode.pad_end(start, room.clamp(0, start_width))} ", style },
-    Run { text: status, style: if style == styles.bad { style } else { styles.muted } },
-  ]
+  is_taken = app.verdicts.any(verdict => verdict.pick == pick)
+  style = if is_taken { styles.good } else { styles.plain }
+  match pick.action {
+    :choice(choice) if pick.is_background() or (is_taken and not pick.has_ranks()) =>
+      (:gifts(choice), style)
+    :choice(_) => match offer(app.book, app.verdicts, pick) {
+      :paid(price) => (:vital(pick.currency().quantity(price)), style)
+      :marked(problem) => (refusal(problem), if is_taken { style } else { styles.muted })
+    }
+    :sale(sale) => (:vital(wording.coins(sale.coins())), style)
+    :treasure(entry) => (:vital(wording.coins(entry.coins)), style)
+    :expense(entry) => (:vital(wording.coins(0 - entry.coins)), style)
+  }
+}
+
+// Why a choice can't be taken. That's only vital if it gives a price.
+fn refusal(problem: Problem) -> Remark {
+  if problem is :cannot_afford(_, _, _) { :vital(brief(problem)) } else { :minor(brief(problem)) }
 }
 
 // This is said of an item that's owned at the end of the level, or can be bought on this row.
@@ -104,50 +157,12 @@ fn adds_nothing(app: App, pick: Pick) -> Bool {
     or (pick.action is :choice(_) and offer(app.book, app.verdicts, pick) is :paid(_))
 }
 
-// A few words on a pick's price or on what stands in its way, and the style of its row. The words
-// are vital if they're a mark or have an amount to pay or earn.
-data Status { words: Text, style: Style, is_vital: Bool = false }
-
-fn status_of(app: App, pick: Pick, room: Int, is_redundant: Bool) -> Status {
-  if mark_on(app.verdicts, pick) is some(problem) {
-    return Status {
-      words: "! {brief(problem)}{wording.had(problem)}",
-      style: styles.bad,
-      is_vital: true,
-    }
+// An item's gifts aren't listed if none of them counts.
+fn with_adds_nothing(remark: Remark) -> Remark {
+  match remark {
+    :vital(words) | :minor(words) => :vital("{words}, adds nothing")
+    :gifts(_) => :vital("yours, adds nothing")
   }
-
-  is_taken = app.verdicts.any(verdict => verdict.pick == pick)
-  style = if is_taken { styles.good } else { styles.plain }
-  match pick.action {
-    :choice(_) if is_taken and is_redundant => Status { words: "yours", style }
-    :choice(choice) if pick.is_background() or (is_taken and not pick.has_ranks()) => Status {
-      words: gifts(choice, room),
-      style,
-    }
-    :choice(_) => match offer(app.book, app.verdicts, pick) {
-      :paid(price) => Status { words: pick.currency().quantity(price), style, is_vital: true }
-      :marked(problem) => Status {
-        words: brief(problem),
-        style: if is_taken { style } else { styles.muted },
-        is_vital: problem is :cannot_afford(_, _, _),
-      }
-    }
-    :sale(sale) => Status { words: wording.coins(sale.coins()), style, is_vital: true }
-    :treasure(entry) => Status { words: wording.coins(entry.coins), style, is_vital: true }
-    :expense(entry) => Status { words: wording.coins(0 - entry.coins), style, is_vital: true }
-  }
-}
-
-// What the choice gives, in fewer words if there's no room for them all.
-fn gifts(choice: Choice, room: Int) -> Text {
-  listed = wording.effects(choice, shows_kinds: false).join(", ")
-  if unicode.display_width(listed) <= room { return listed }
-  wording.effects(choice, shows_kinds: false, shows_units: false).join(", ")
-}
-
-fn pips(rank: Size) -> Text {
-  if rank <= 5 { "●".repeat(rank) } else { "●×{rank}" }
 }
 
 fn brief(problem: Problem) -> Text {
