@@ -26,7 +26,7 @@ import unix { SignalKind }
 import extra/term_ui as ui
 import ./hero_file
 import ./saving { LastSave, Wizard }
-import ./stopping { Held }
+import ./stopping { Backlog }
 
 // This is long, because it's only there in case the disk has hung.
 const time_to_save = 1m
@@ -63,8 +63,8 @@ fn play_and_save(edit wizard: Wizard) -> Aftermath {
 
   heeded = stopping.heeded_signals()
   var last_save: LastSave = :nothing_to_say  // `full_screen` can't return a value that has a Text.
-  with Held = stopping.HeldOutput {},
-      Stdout = stopping.HoldingStdout {},
+  with Backlog = stopping.Buffer {},
+      Stdout = stopping.DivertedStdout {},
       Signals = stopping.WithoutSigint {} {
     (departure, signal) = terminal.full_screen(time_to_save, screen => {
       sockets.receive_signals(heeded, queue => {
@@ -76,7 +76,7 @@ fn play_and_save(edit wizard: Wizard) -> Aftermath {
       })
     })
 
-    Aftermath { departure: departure.joined_by(signal), last_save, backlog: Held.bytes() }
+    Aftermath { departure: departure.joined_by(signal), last_save, backlog: Backlog.bytes() }
   }
 }
 
@@ -95,7 +95,7 @@ fn play(edit wizard: Wizard, screen: terminal.Screen, queue: SignalQueue) -> Dep
 // Step 3. It returns the departure with the signal that ended the wait, if one did.
 fn wait_to_leave_screen(departure: Departure, queue: SignalQueue) -> Departure {
   signal = departure.signal else tasks.race(stopping.wait_for_terminal, () => queue.next()).1
-  if signal is not none { Held.start() }
+  if signal is not none { Backlog.open() }
   Departure { ..departure, signal }
 }
 

@@ -1,4 +1,4 @@
-// What lets a run on the full screen finish saving, however it's asked to stop.
+// The parts that ending.stet uses so that no signal, and no frozen terminal, cuts a save short.
 import screen_io { ScreenIo }
 import sockets
 import system { Stdout }
@@ -61,27 +61,29 @@ fn write_all(text: [u8]) -> Bool {
   Stdout.write_unbuffered(text, 0) is not :torn(_) | :canceled | :timed_out
 }
 
-// `terminal.full_screen` ends with a write that blocks. After `Held.start()`, a `HoldingStdout`
-// keeps that back, so that it can be printed with a time limit.
-pub shared port Held = HeldOutput { start, add, bytes }
+// `terminal.full_screen` ends with a write that blocks. This sends that to the `Backlog` instead,
+// if that has been opened, so that it can be printed with a time limit.
+pub data DivertedStdout {}
 
-pub data HeldOutput { is_started: Bool = false, written: List<u8> = [] }
-
-pub fn HeldOutput.start(edit self) { @is_started = true }
-
-pub fn HeldOutput.add(edit self, data: [u8]) -> Bool {
-  if @is_started { @written.extend(data) }
-  @is_started
-}
-
-pub fn HeldOutput.bytes(self) -> List<u8> { @written }
-
-pub data HoldingStdout {}
-
-pub HoldingStdout is Stdout {
+pub DivertedStdout is Stdout {
   forward flush, write_unbuffered
 
   fn write(self, data: [u8]) {
-    if not Held.add(data) { Stdout.write(data) }
+    if not Backlog.add_if_open(data) { Stdout.write(data) }
   }
 }
+
+// The output that has yet to be printed. It can't be a field of `DivertedStdout`, since a value
+// that's shared can't wait, as `write_unbuffered` does.
+pub shared port Backlog = Buffer { open, add_if_open, bytes }
+
+pub data Buffer { is_open: Bool = false, contents: List<u8> = [] }
+
+pub fn Buffer.open(edit self) { @is_open = true }
+
+pub fn Buffer.add_if_open(edit self, data: [u8]) -> Bool {
+  if @is_open { @contents.extend(data) }
+  @is_open
+}
+
+pub fn Buffer.bytes(self) -> List<u8> { @contents }
