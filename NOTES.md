@@ -64,7 +64,8 @@ SPEC.md and README.md give the rest.
   don't prevent the sale. It can be bought again at full price, even at that level.
 - Treasure or an expense is from 1 to 1,000,000 coins, with or without its commas, and has a note of
   one printable line that isn't blank.
-- Each entry has its own row, even if it equals another. Space, Enter and + leave it alone.
+- Each entry has its own row, even if it equals another. The keys that drop a choice remove it, and
+  Space, Enter and + leave it alone.
 - Sales and entries are marked, saved, undone and removed with their level like other choices.
 
 ### The screen and the sheet
